@@ -1,0 +1,91 @@
+// Measures how alike passages are, as the cosine of their TF-IDF vectors.
+
+// Says that passage number `to` resembles the one that the link belongs to. A strength runs from 0,
+// for no token in common, to 1, for the same tokens in the same proportions.
+//
+// Strengths are worked out as F64s and then rounded to F32. Besides halving the memory, that drops
+// the rounding errors, so a copy scores exactly 1 and a score that equals a threshold meets it.
+pub data Link { to: u32, strength: F32 }
+
+// One token's weight in one passage.
+data Posting { passage: u32, weight: F64 }
+
+// An inverted index, so that a passage is only compared with those that share a token with it.
+pub type Index {
+  passage_count: Size,
+  terms: Map<Text, Size>,         // Gives each distinct token a number, which is called a term.
+  rarities: List<F64>,            // For each term, its inverse document frequency.
+  postings: List<List<Posting>>,  // For each term, the passages that have it.
+}
+
+// Indexes passages by their tokens, and numbers them in the order given.
+pub fn Index.new(passages: [[Text]]) -> Index {
+  var frequencies = Map<Text, Int>()
+  for tokens in passages {
+    for token, _ in count_tokens(tokens) { frequencies.increment(token) }
+  }
+
+  var index = Index { passage_count: passages.size, terms: Map(), rarities: [], postings: [] }
+  for token, frequency in frequencies {
+    index.terms[token] = index.rarities.size
+    index.rarities.push(rarity(frequency, passages.size))
+    index.postings.push([])
+  }
+
+  for number, tokens in passages {
+    for (term, weight) in index.unit_vector(tokens) {
+      index.postings[term].push(Posting { passage: u32(number), weight })
+    }
+  }
+
+  index
+}
+
+// Returns each query's links to the indexed passages that are at least `threshold` similar to it. A
+// query that was itself indexed is linked to itself, unless it has no tokens.
+pub fn Index.links(self, queries: [[Text]], threshold: F32) -> List<List<Link>> {
+  var cosines = List.filled(@passage_count, 0.0), rows = List<List<Link>>()
+  for tokens in queries {
+    for (term, weight) in @unit_vector(tokens) {
+      for posting in @postings[term] { cosines[posting.passage] += weight * posting.weight }
+    }
+
+    var row = List<Link>()
+    for to, cosine in cosines {
+      strength = F32(cosine)
+      if strength >= threshold and strength > 0.0 { row.push(Link { to: u32(to), strength }) }
+    }
+
+    row.shrink_to_fit()
+    rows.push(row)
+    cosines.fill(0.0)
+  }
+
+  rows
+}
+
+// Returns the weight of each term in a passage. A token that isn't in the index has no term, but
+// still counts toward the vector's length, since it makes the passage less like any indexed one.
+fn Index.unit_vector(self, tokens: [Text]) -> List<(Size, F64)> {
+  var weights = List<(Size, F64)>(), squares = 0.0
+  for token, count in count_tokens(tokens) {
+    term = @terms.get(token)
+    weight = F64(count)
+      * if term is some(known) { @rarities[known] } else { rarity(0, @passage_count) }
+    squares += weight * weight
+    if term is some(known) { weights.push((known, weight)) }
+  }
+
+  weights.map(((term, weight)) => (term, weight / squares.sqrt()))
+}
+
+// The inverse document frequency of a token that `frequency` of the passages have. It's smoothed to
+// be at least 1. The plain ln(total / frequency) is 0 for a token that every passage has, so two
+// copies of a sentence, with nothing else beside them, wouldn't be alike at all.
+fn rarity(frequency: Int, total: Size) -> F64 { 1.0 + (F64(1 + total) / F64(1 + frequency)).ln() }
+
+fn count_tokens(tokens: [Text]) -> Map<Str, Int> {
+  var counts = Map<Str, Int>()
+  for token in tokens { counts.increment(token) }
+  counts
+}

@@ -1,0 +1,50 @@
+import ../tests/model
+import ../tests/samples { Sentences, tokenize }
+
+fn links_of(query: Str, sentences: [Str], threshold: F32 = 0.0) -> List<Link> {
+  passages = sentences.map(sentence => tokenize(sentence))
+  index = Index.new(passages.map(tokens => tokens[..]))
+  tokens = tokenize(query)
+  index.links([tokens[..]], threshold)[0]
+}
+
+test "copies are fully alike, in any word order, even with no other passage" {
+  links = links_of("the dam broke", ["the dam broke", "broke the dam"], threshold: 1.0)
+  expect links == [Link { to: 0, strength: 1.0 }, Link { to: 1, strength: 1.0 }]
+}
+
+test "passages with no token in common are never linked" {
+  expect links_of("dam", ["bridge", "", "Dam"]) == []
+  expect links_of("", ["bridge", ""]) == []
+}
+
+test "a rare token in common counts for more than a common one" {
+  links = links_of("the dam", ["the road", "a dam", "the town", "the river"])
+  expect links[1].strength > links[0].strength
+}
+
+test "a similarity that equals the threshold makes a link" {
+  sentences = ["a b", "b c", "c a"]
+  expect links_of("a b", sentences, threshold: 0.5).map(link => link.strength) == [1.0, 0.5, 0.5]
+  expect links_of("a b", sentences, threshold: 0.51).size == 1
+}
+
+test "an unknown token makes a query less similar" {
+  // The weights are 1 and 1 + ln 2, so the cosine is 1 / sqrt(1 + 1.6931^2).
+  expect links_of("dam burst", ["dam"])[0].strength.is_near(0.50854, 0.00001)
+}
+
+test "links agree with the plain formula" (indexed: Sentences, asked: Sentences) {
+  passages = samples.tokens_of_each(indexed)
+  queries = passages + samples.tokens_of_each(asked)
+  rows = Index.new(passages.map(tokens => tokens[..])).links(queries.map(tokens => tokens[..]), 0.3)
+  expect rows.size == queries.size
+  for at, query in queries {
+    for number, passage in passages {
+      expected = model.linked_similarity(query, passage, passages, 0.3)
+      found = rows[at].filter(link => link.to == number)
+      expect found.size == Int(expected > 0.0)
+      expect found.all(link => F64(link.strength).is_near(expected, 1e-6))
+    }
+  }
+}
