@@ -21,3 +21,33 @@ pub fn linked_similarity(a: [Text], b: [Text], corpus: [List<Text>], threshold: 
 
 // Allows for the rounding of a cosine that is exactly the threshold.
 pub fn reaches(cosine: F64, threshold: F64) -> Bool { cosine >= threshold - 1e-12 }
+
+// Solves LexRank's equations by elimination, where the package iterates:
+// rank[i] = 0.15 / n + 0.85 * (the sum over j of rank[j] * the chance of moving from j to i).
+pub fn ranks(corpus: [List<Text>], threshold: F64) -> List<F64> {
+  n = corpus.size
+  var rows = List.filled(n, List.filled(n, 0.0) + [0.15 / F64(n)])
+  for j in 0..n {
+    weights = List.filled_by(n, i => {
+      if i == j { 0.0 } else { linked_similarity(corpus[j], corpus[i], corpus, threshold) }
+    })
+
+    var degree = 0.0
+    for each_weight in weights { degree += each_weight }
+    for i in 0..n {
+      chance = if degree > 0.0 { weights[i] / degree } else { 1.0 / F64(n) }
+      rows[i][j] = F64(Int(i == j)) - 0.85 * chance
+    }
+  }
+
+  // The diagonal dominates each column, so no pivot is zero.
+  for pivot in 0..n {
+    for i in 0..n {
+      if i == pivot { continue }
+      factor = rows[i][pivot] / rows[pivot][pivot]
+      for j in 0..=n { rows[i][j] -= factor * rows[pivot][j] }
+    }
+  }
+
+  List.filled_by(n, i => rows[i][n] / rows[i][i])
+}

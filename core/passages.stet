@@ -1,0 +1,52 @@
+// What the caller supplies.
+
+pub data Passage {
+  // Never looked at. It's carried into the extract, for the caller to show.
+  text: Text = "",
+  // Compared exactly, so fold their case, stem them and drop stop words first if you want that.
+  tokens: List<Text>,
+  // In the budget's unit, such as words, characters or seconds.
+  length: Size,
+  // The positions, from 0, of the earlier passages in its document that it can't be read without.
+  depends_on: List<Size> = [],
+}
+
+// A document's passages, in the order that they're read.
+pub type Document = List<Passage>
+
+// Where a passage is. Both positions count from 0, and places compare in source order.
+pub data Place { document: Size, passage: Size }
+
+Place is Ordered
+
+// The passage at `place` depends on itself, on a later passage, or on one that doesn't exist.
+pub data BadDependency { place: Place, depends_on: Size }
+
+BadDependency is Shown {
+  fn text(self) -> Text {
+    "passage {@place.passage} of document {@place.document} depends on passage {@depends_on}, "
+      + "which doesn't come before it"
+  }
+}
+
+// Fails at the first dependency that doesn't point back, since no extract in source order could
+// put it ahead of the passage that needs it.
+pub fn check_dependencies(documents: [Document]) fails BadDependency {
+  for document, passages in documents {
+    for position, passage in passages {
+      if passage.depends_on.first_where(other => other >= position) is some(depends_on) {
+        fail BadDependency { place: Place { document, passage: position }, depends_on }
+      }
+    }
+  }
+}
+
+// Lists every passage's place, in source order.
+pub fn all_places(documents: [Document]) -> List<Place> {
+  var places = List<Place>()
+  for document, passages in documents {
+    for passage in 0..passages.size { places.push(Place { document, passage }) }
+  }
+
+  places
+}
