@@ -3,6 +3,8 @@
 pub module
 
 import ./core/centrality
+import ./core/coverage { Candidates, Coverage }
+import ./core/draft as drafts { Draft }
 import ./core/passages
 import ./core/similarity { Index, Link }
 
@@ -10,6 +12,7 @@ pub type Passage = passages.Passage
 pub type Document = passages.Document
 pub type Place = passages.Place
 pub type BadDependency = passages.BadDependency
+pub type Excerpt = drafts.Excerpt
 
 // The cosine of two passages' TF-IDF vectors. It's 0 if they have no token in common, and 1 if they
 // have the same tokens in the same proportions.
@@ -19,6 +22,21 @@ pub data Options {
   // Passages that are at least this similar are linked, if they share a token. Raising it makes
   // fewer links, which saves time and memory.
   linked: Similarity = 0.1,
+}
+
+pub data Extract {
+  // What to show the reader: the chosen passages and those that they depend on, in source order.
+  excerpts: List<Excerpt>,
+  // The passages that were chosen for their own sake, the best first.
+  choices: List<Choice>,
+  // The excerpts' total length.
+  length: Size,
+}
+
+pub data Choice {
+  place: Place,
+  // The passages that came into the extract because this one depends on them, in source order.
+  context: List<Place>,
 }
 
 // Documents whose passages have been linked and ranked.
@@ -58,6 +76,23 @@ pub fn Corpus.rank(self, place: Place) -> F64 {
   require @has(place)
 
   @ranks[@number(place)]
+}
+
+// Chooses passages one at a time, until none that's left both fits and adds anything. Each is the
+// one that most resembles central passages that the extract doesn't yet cover.
+pub fn Corpus.summarize(self, budget: Size) -> Extract {
+  var coverage = Coverage(@places.size), candidates = Candidates(@places.size)
+  var draft = Draft(budget), choices = List<Choice>()
+  while candidates.take_best(number => coverage.gain(@links[number], @ranks)) is some(best) {
+    place = @places[best]
+
+    // A passage that's refused now would be refused later too, since the draft only grows.
+    context = draft.offer(@documents, place) else continue
+    for added in context + [place] { coverage.add(@links[@number(added)]) }
+    choices.push(Choice { place, context })
+  }
+
+  Extract { excerpts: draft.excerpts(@documents), choices, length: draft.length }
 }
 
 fn Corpus.number(self, place: Place) -> Size { @first_numbers[place.document] + place.passage }

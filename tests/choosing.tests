@@ -1,0 +1,67 @@
+import ../lexrank { Corpus, Document, Extract, Place }
+import ./samples { at, document, passage }
+
+fn texts(extract: Extract) -> List<Text> { extract.excerpts.map(excerpt => excerpt.passage.text) }
+
+fn chosen(extract: Extract) -> List<Place> { extract.choices.map(choice => choice.place) }
+
+// Reports of which five tell of a dam, three of a school and two of cats.
+fn news() -> List<Document> {
+  [
+    document(["cats purr loudly", "school shut today", "dam broke overnight"]),
+    document(["dam broke monday", "school shut early", "happy cats purr"]),
+    document(["old dam broke", "village school shut", "dam broke suddenly", "river dam broke"]),
+  ]
+}
+
+test "each story is told once before any is told twice, the most reported first" {
+  extract = Corpus(news()).summarize(9)
+  expect chosen(extract) == [at(0, 2), at(0, 1), at(0, 0)]
+  expect texts(extract) == ["cats purr loudly", "school shut today", "dam broke overnight"]
+  expect extract.length == 9
+}
+
+test "a new detail of the main story beats a remark that nothing else resembles" {
+  corpus = Corpus([document(["cats purr loudly", "dam broke overnight", "dam holds water"])])
+  expect chosen(corpus.summarize(9)) == [at(0, 1), at(0, 2), at(0, 0)]
+}
+
+test "a sentence that fifty reports repeat beats one that two do, though their ranks are equal" {
+  documents = List.filled(2, document(["cats purr"])) + List.filled(50, document(["dam broke"]))
+  corpus = Corpus(documents)
+  expect corpus.rank(at(0, 0)).is_near(corpus.rank(at(2, 0)), 1e-9)
+  expect chosen(corpus.summarize(2)) == [at(2, 0)]
+}
+
+test "a shorter passage is chosen when the best one doesn't fit" {
+  corpus = Corpus([document(["dam broke", "dam broke flooding town", "flooding town"])])
+  expect texts(corpus.summarize(4)) == ["dam broke flooding town"]
+  expect texts(corpus.summarize(3)) == ["dam broke"]
+}
+
+test "a choice comes with its context, or gives way if that doesn't fit" {
+  first = [passage("Hoover is old"), passage("it flooded town", [0])]
+  corpus = Corpus([first, document(["it flooded fields", "town is wet"])])
+  roomy = corpus.summarize(6)
+  expect texts(roomy) == ["Hoover is old", "it flooded town"]
+  expect chosen(roomy) == [at(0, 1)] and roomy.choices[0].context == [at(0, 0)]
+  expect not texts(corpus.summarize(5)).has("it flooded town")
+}
+
+test "what a choice's context says isn't said again" {
+  first = [passage("dam broke"), passage("it flooded town", [0])]
+  corpus = Corpus([first, document(["it flooded fields", "town wet", "dam broke"])])
+  expect texts(corpus.summarize(100)).count(text => text == "dam broke") == 1
+}
+
+test "with no passages, no tokens or no budget, the extract is empty" {
+  empty = Extract { excerpts: [], choices: [], length: 0 }
+  expect Corpus([]).summarize(10) == empty
+  expect Corpus([[], []]).summarize(10) == empty
+  expect Corpus([document(["", ""])]).summarize(10) == empty
+  expect Corpus(news()).summarize(each(0, 2)) == empty
+}
+
+test "a lone passage is its own summary" {
+  expect texts(Corpus([document(["dam broke"])]).summarize(2)) == ["dam broke"]
+}
