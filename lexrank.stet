@@ -22,6 +22,9 @@ pub data Options {
   // Passages that are at least this similar are linked, if they share a token. Raising it makes
   // fewer links, which saves time and memory.
   linked: Similarity = 0.1,
+  // A passage isn't chosen if it's at least this similar to one in the extract. Such passages are
+  // linked even if `linked` is higher.
+  too_similar: Similarity = 0.5,
 }
 
 pub data Extract {
@@ -39,9 +42,13 @@ pub data Choice {
   context: List<Place>,
 }
 
+// Near-duplicates are found by their links, so they have to be linked.
+fn Options.link_threshold(self) -> Similarity { min(@linked, @too_similar) }
+
 // Documents whose passages have been linked and ranked.
 pub type Corpus {
   pub readonly documents: List<Document>,
+  options: Options,
   // Passages are numbered through all the documents. These two convert between numbers and places.
   places: List<Place>,
   first_numbers: List<Size>,
@@ -61,9 +68,9 @@ pub fn Corpus.new(take documents: List<Document>, options: Options = Options {})
   })
 
   tokens = places.map(place => documents[place.document][place.passage].tokens[..])
-  links = Index.new(tokens).links(tokens, options.linked)
+  links = Index.new(tokens).links(tokens, options.link_threshold())
   ranks = centrality.ranks(links)
-  Corpus { documents, places, first_numbers, links, ranks }
+  Corpus { documents, options, places, first_numbers, links, ranks }
 }
 
 // Whether there's a passage at this place.
@@ -78,8 +85,18 @@ pub fn Corpus.rank(self, place: Place) -> F64 {
   @ranks[@number(place)]
 }
 
-// Chooses passages one at a time, until none that's left both fits and adds anything. Each is the
-// one that most resembles central passages that the extract doesn't yet cover.
+// The other passages that are too similar to this one, in source order.
+pub fn Corpus.near_duplicates(self, place: Place) -> List<Place> {
+  require @has(place)
+
+  number = @number(place)
+  links = @links[number].filter(link => link.to != number and link.strength >= @options.too_similar)
+  links.map(link => @places[link.to])
+}
+
+// Chooses passages one at a time, until every one that's left is too long, is too similar to the
+// extract or adds nothing. Each is the one that most resembles central passages that the extract
+// doesn't yet cover.
 pub fn Corpus.summarize(self, budget: Size) -> Extract {
   var coverage = Coverage(@places.size), candidates = Candidates(@places.size)
   var draft = Draft(budget), choices = List<Choice>()
@@ -87,7 +104,7 @@ pub fn Corpus.summarize(self, budget: Size) -> Extract {
     place = @places[best]
 
     // A passage that's refused now would be refused later too, since the draft only grows.
-    context = draft.offer(@documents, place) else continue
+    context = draft.offer(@documents, place, @near_duplicates(place)) else continue
     for added in context + [place] { coverage.add(@links[@number(added)]) }
     choices.push(Choice { place, context })
   }

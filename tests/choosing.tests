@@ -1,4 +1,4 @@
-import ../lexrank { Corpus, Document, Extract, Place }
+import ../lexrank { Corpus, Document, Extract, Options, Place }
 import ./samples { at, document, passage }
 
 fn texts(extract: Extract) -> List<Text> { extract.excerpts.map(excerpt => excerpt.passage.text) }
@@ -64,4 +64,33 @@ test "with no passages, no tokens or no budget, the extract is empty" {
 
 test "a lone passage is its own summary" {
   expect texts(Corpus([document(["dam broke"])]).summarize(2)) == ["dam broke"]
+}
+
+test "a near-duplicate is left out, however much room there is" {
+  corpus = Corpus([document(["the dam broke on monday"]), document(["the dam broke on tuesday"])])
+  expect corpus.near_duplicates(at(0, 0)) == [at(1, 0)]
+  expect texts(corpus.summarize(100)) == ["the dam broke on monday"]
+}
+
+test "a similarity that equals the limit is too similar" {
+  documents = [document(["a b", "b c", "c a"])]  // Each pair's cosine is 0.5.
+  expect texts(Corpus(documents, Options { too_similar: 0.5 }).summarize(100)) == ["a b"]
+  expect Corpus(documents, Options { too_similar: 0.51 }).summarize(100).choices.size == 3
+}
+
+test "the limit holds even when it's below the threshold for links" {
+  corpus = Corpus([document(["a b", "b c", "c a"])], Options { linked: 0.9, too_similar: 0.4 })
+  expect texts(corpus.summarize(100)) == ["a b"]
+}
+
+test "with a limit of 0, no two choices share a token" {
+  corpus = Corpus([document(["a b c d e f", "f g h i j k", "z"])], Options { too_similar: 0.0 })
+  expect texts(corpus.summarize(100)) == ["a b c d e f", "z"]
+}
+
+test "a copy of an earlier choice still comes in when another choice depends on it" {
+  second = [passage("dam broke"), passage("it flooded town", [0])]
+  extract = Corpus([document(["dam broke"]), second]).summarize(100)
+  expect texts(extract) == ["dam broke", "dam broke", "it flooded town"]
+  expect chosen(extract) == [at(0, 0), at(1, 1)]
 }
