@@ -52,6 +52,7 @@ pub type Corpus {
   // Passages are numbered through all the documents. These two convert between numbers and places.
   places: List<Place>,
   first_numbers: List<Size>,
+  index: Index,
   // For each passage's number.
   links: List<List<Link>>,
   ranks: List<F64>,
@@ -68,9 +69,10 @@ pub fn Corpus.new(take documents: List<Document>, options: Options = Options {})
   })
 
   tokens = places.map(place => documents[place.document][place.passage].tokens[..])
-  links = Index.new(tokens).links(tokens, options.link_threshold())
+  index = Index(tokens)
+  links = index.links(tokens, options.link_threshold())
   ranks = centrality.ranks(links)
-  Corpus { documents, options, places, first_numbers, links, ranks }
+  Corpus { documents, options, places, first_numbers, index, links, ranks }
 }
 
 // Whether there's a passage at this place.
@@ -97,9 +99,16 @@ pub fn Corpus.near_duplicates(self, place: Place) -> List<Place> {
 // Chooses passages one at a time, until every one that's left is too long, is too similar to the
 // extract or adds nothing. Each is the one that most resembles central passages that the extract
 // doesn't yet cover.
-pub fn Corpus.summarize(self, budget: Size) -> Extract {
-  var coverage = Coverage(@places.size), candidates = Candidates(@places.size)
-  var draft = Draft(budget), choices = List<Choice>()
+//
+// `already_read` has the tokens of each passage that the reader has seen, in these documents or
+// elsewhere. What they cover is discounted, as if they were in the extract.
+pub fn Corpus.summarize(self, budget: Size, already_read: [List<Text>] = []) -> Extract {
+  var coverage = Coverage(@places.size)
+  for links in @index.links(already_read.map(tokens => tokens[..]), @options.link_threshold()) {
+    coverage.add(links)
+  }
+
+  var candidates = Candidates(@places.size), draft = Draft(budget), choices = List<Choice>()
   while candidates.take_best(number => coverage.gain(@links[number], @ranks)) is some(best) {
     place = @places[best]
 

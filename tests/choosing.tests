@@ -1,5 +1,5 @@
 import ../lexrank { Corpus, Document, Extract, Options, Place }
-import ./samples { at, document, passage }
+import ./samples { at, document, passage, tokenize }
 
 fn texts(extract: Extract) -> List<Text> { extract.excerpts.map(excerpt => excerpt.passage.text) }
 
@@ -93,4 +93,28 @@ test "a copy of an earlier choice still comes in when another choice depends on 
   extract = Corpus([document(["dam broke"]), second]).summarize(100)
   expect texts(extract) == ["dam broke", "dam broke", "it flooded town"]
   expect chosen(extract) == [at(0, 0), at(1, 1)]
+}
+
+test "a story that was read elsewhere gives way to one that wasn't" {
+  corpus = Corpus(news())
+  expect texts(corpus.summarize(3)) == ["dam broke overnight"]
+  expect texts(corpus.summarize(3, [tokenize("a dam broke")])) == ["school shut today"]
+}
+
+test "a passage that was read word for word is never chosen, but an update of it can be" {
+  corpus = Corpus([document(["flood toll rises to ten", "flood toll rises to twelve"])])
+  read_before = [tokenize("flood toll rises to ten")]
+  expect texts(corpus.summarize(100, read_before)) == ["flood toll rises to twelve"]
+}
+
+test "a passage that was read is shown and paid for again if a choice depends on it" {
+  corpus = Corpus([[passage("dam broke"), passage("it flooded town", [0])]])
+  read_before = [tokenize("dam broke")]
+  expect texts(corpus.summarize(5, read_before)) == ["dam broke", "it flooded town"]
+  expect texts(corpus.summarize(4, read_before)) == []
+}
+
+test "having read something unrelated changes nothing" {
+  corpus = Corpus(news())
+  expect corpus.summarize(9, [tokenize("stocks fell"), []]) == corpus.summarize(9)
 }
