@@ -2,6 +2,7 @@
 
 pub module
 
+import ./core/attribution
 import ./core/centrality
 import ./core/coverage { Candidates, Coverage }
 import ./core/draft as drafts { Draft }
@@ -40,6 +41,9 @@ pub data Choice {
   place: Place,
   // The passages that came into the extract because this one depends on them, in source order.
   context: List<Place>,
+  // The passages outside the extract that are linked to this choice, and are more like it than
+  // like any other, in source order. A tie goes to the earlier choice.
+  stands_for: List<Place> = [],
 }
 
 // Near-duplicates are found by their links, so they have to be linked.
@@ -116,6 +120,11 @@ pub fn Corpus.summarize(self, budget: Size, already_read: [List<Text>] = []) -> 
     context = draft.offer(@documents, place, @near_duplicates(place)) else continue
     for added in context + [place] { coverage.add(@links[@number(added)]) }
     choices.push(Choice { place, context })
+  }
+
+  choice_links = choices.map(choice => @links[@number(choice.place)][..])
+  for at, numbers in attribution.attribute(choice_links, @places.map(place => draft.has(place))) {
+    choices[at].stands_for = numbers.map(number => @places[number])
   }
 
   Extract { excerpts: draft.excerpts(@documents), choices, length: draft.length }

@@ -10,6 +10,8 @@ pub type Draft { budget: Size, pub readonly length: Size, included: Set<Place> }
 
 pub fn Draft.new(budget: Size) -> Draft { Draft { budget, length: 0, included: Set() } }
 
+pub fn Draft.has(self, place: Place) -> Bool { @included.has(place) }
+
 // Includes a passage with all that it depends on, and returns the dependencies that weren't
 // already in, in source order. It changes nothing and returns none if the passage is already in, if
 // they don't all fit, or if one of its near-duplicates is in or would come in with it.

@@ -1,4 +1,4 @@
-import ../lexrank { Corpus, Document, Extract, Options, Place }
+import ../lexrank { Corpus, Document, Extract, Options, Passage, Place }
 import ./samples { at, document, passage, tokenize }
 
 fn texts(extract: Extract) -> List<Text> { extract.excerpts.map(excerpt => excerpt.passage.text) }
@@ -117,4 +117,32 @@ test "a passage that was read is shown and paid for again if a choice depends on
 test "having read something unrelated changes nothing" {
   corpus = Corpus(news())
   expect corpus.summarize(9, [tokenize("stocks fell"), []]) == corpus.summarize(9)
+}
+
+test "each choice stands for the other reports of its story, and an untold story has no choice" {
+  extract = Corpus(news()).summarize(6)
+  expect extract.choices.map(choice => choice.stands_for)
+    == [[at(1, 0), at(2, 0), at(2, 2), at(2, 3)], [at(1, 1), at(2, 1)]]
+}
+
+test "a passage that's like two choices goes to the nearer, or to the earlier if they tie" {
+  // The last two are too long to be chosen.
+  long = ["a b b", "a b"].map(text => Passage { ..passage(text), length: 9 })
+  extract = Corpus([document(["a", "a", "a", "b", "b", "b"]), long]).summarize(2)
+  expect chosen(extract) == [at(0, 3), at(0, 0)]
+  expect extract.choices[0].stands_for == [at(0, 4), at(0, 5), at(1, 0), at(1, 1)]
+  expect extract.choices[1].stands_for == [at(0, 1), at(0, 2)]
+}
+
+test "a later choice takes over the passages that are more like it" {
+  long = [Passage { ..passage("a b b"), length: 9 }]
+  extract = Corpus([document(["a", "a", "a", "a", "b"]), long]).summarize(2)
+  expect chosen(extract) == [at(0, 0), at(0, 4)]
+  expect extract.choices[1].stands_for == [at(1, 0)]
+}
+
+test "no choice stands for a passage that's in the extract" {
+  extract = Corpus([[passage("the old dam"), passage("the flood followed", [0])]]).summarize(6)
+  expect extract.excerpts.size == 2
+  expect extract.choices.all(choice => choice.stands_for.is_empty())
 }
