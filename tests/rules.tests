@@ -1,0 +1,158 @@
+// Replays each extract, a choice at a time, against a plain statement of the rules in NOTES.md.
+import random
+import ../lexrank { Corpus, Document, Extract, Options, Passage, Place }
+import ./model
+import ./samples { Sentences, Sketches, at, documents_of, places_in, tokens_of_each }
+
+// Everything that the rules speak of, with passages numbered in source order.
+type World {
+  places: List<Place>,
+  passages: List<Passage>,
+  budget: Size,
+  too_similar: F64,
+  ranks: List<F64>,
+  similarities: List<List<F64>>,
+  read_similarities: List<List<F64>>,
+}
+
+fn World.new(
+  documents: [Document],
+  budget: Size,
+  already_read: [List<Text>],
+  too_similar: F64,
+) -> World {
+  passages = documents.flat_map(document => document)
+  corpus = passages.map(passage => passage.tokens)
+  linked = min(0.1, too_similar)
+  World {
+    places: places_in(documents),
+    passages,
+    budget,
+    too_similar,
+    ranks: model.ranks(corpus, linked),
+    similarities: corpus.map(a => corpus.map(b => model.linked_similarity(a, b, corpus, linked))),
+    read_similarities: already_read.map(a => {
+      corpus.map(b => model.linked_similarity(a, b, corpus, linked))
+    }),
+  }
+}
+
+fn World.number(self, place: Place) -> Int { @places.find(place) else panic("no such passage") }
+
+// What the extract would hold if this passage were chosen, in source order.
+fn World.after_choosing(self, included: [Int], choice: Int) -> List<Int> {
+  var all = Set.of(included)
+  all.add(choice)
+  for number in reverse 0..@places.size {
+    if not all.has(number) { continue }
+    for position in @passages[number].depends_on {
+      all.add(@number(at(@places[number].document, position)))
+    }
+  }
+
+  all.keys().sorted()
+}
+
+fn World.length(self, included: [Int]) -> Int { included.sum(number => @passages[number].length) }
+
+fn World.may_choose(self, included: [Int], choice: Int) -> Bool {
+  after = @after_choosing(included, choice)
+  repeats = after.any(other => {
+    other != choice and model.reaches(@similarities[choice][other], @too_similar)
+  })
+
+  not included.has(choice) and @length(after) <= @budget and not repeats
+}
+
+fn World.gain(self, included: [Int], choice: Int) -> F64 {
+  seen = @read_similarities + included.map(number => @similarities[number])
+  var gain = 0.0
+  for number, rank in @ranks {
+    var covered = 0.0
+    for row in seen { covered = max(covered, row[number]) }
+    gain += rank * max(@similarities[choice][number] - covered, 0.0)
+  }
+
+  gain
+}
+
+fn World.best_gain(self, included: [Int]) -> F64 {
+  var best = 0.0
+  for choice in 0..@places.size {
+    if @may_choose(included, choice) { best = max(best, @gain(included, choice)) }
+  }
+
+  best
+}
+
+// The first of the choices that this passage is most like, if it's like any.
+fn World.speaker(self, choices: [Int], number: Int) -> Int? {
+  var best: Int? = none, best_similarity = 0.0
+  for choice in choices {
+    if not model.reaches(best_similarity, @similarities[choice][number]) {
+      (best, best_similarity) = (choice, @similarities[choice][number])
+    }
+  }
+
+  best
+}
+
+fn World.check(self, extract: Extract) {
+  var included = List<Int>()
+  choices = extract.choices.map(choice => @number(choice.place))
+  for turn, choice in choices {
+    expect @may_choose(included, choice)
+    expect @gain(included, choice) > 1e-12
+
+    // The package keeps similarities and gains to seven digits.
+    expect @gain(included, choice).is_near(@best_gain(included), 1e-6)
+
+    after = @after_choosing(included, choice)
+    context = after.filter(number => number != choice and not included.has(number))
+    expect extract.choices[turn].context == context.map(number => @places[number])
+    included = after
+  }
+
+  expect @best_gain(included) < 1e-12
+  expect extract.excerpts.map(excerpt => excerpt.place) == included.map(number => @places[number])
+  expect extract.excerpts.map(excerpt => excerpt.passage) == included.map(n => @passages[n])
+  expect extract.length == @length(included) and extract.length <= @budget
+  for turn, choice in choices {
+    expect extract.choices[turn].stands_for == @places.filter(place => {
+      not included.has(@number(place)) and @speaker(choices, @number(place)) == choice
+    })
+  }
+}
+
+fn check_rules(documents: [Document], budget: Size, already_read: [List<Text>], too_similar: F64) {
+  corpus = Corpus(documents, Options { too_similar: F32(too_similar) })
+  World(documents, budget, already_read, too_similar).check(corpus.summarize(budget, already_read))
+}
+
+type Budget = Int where 0 <= it <= 40
+
+test "small extracts keep the rules" (sketches: Sketches, budget: Budget, seen: Sentences) {
+  already_read = tokens_of_each(seen).first_items(each(0, 2))
+  check_rules(documents_of(sketches), budget, already_read, each(0.05, 0.5, 1.0))
+}
+
+// Low-numbered words are the commoner ones.
+fn random_tokens(edit rng: random.Rng) -> List<Text> {
+  List.filled_by(1 + rng.below(6), _ => "w{rng.below(1 + rng.below(40))}")
+}
+
+test "extracts of fuller documents keep the rules" {
+  var rng = random.new(each(1, 2, 3, 4, 5, 6))
+  documents = List.filled_by(4, _ => List.filled_by(10, position => {
+    depends_on: List<Size> = if position > 0 and rng.below(3) == 0 {
+      [rng.below(position)]
+    } else {
+      []
+    }
+
+    Passage { tokens: random_tokens(edit rng), length: 1 + rng.below(9), depends_on }
+  }))
+
+  already_read = List.filled_by(rng.below(3), _ => random_tokens(edit rng))
+  check_rules(documents, each(30, 1000), already_read, 0.5)
+}
