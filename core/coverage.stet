@@ -8,10 +8,15 @@
 // size, so a sentence that fifty reports repeat ranks no higher than one that two do.
 import ./similarity { Link }
 
+// Unrelated passages are often about this similar, through one word in common. Every passage starts
+// out covered this far, or hundreds of such accidents would outweigh a story that every report
+// tells.
+const chance_similarity: F32 = 0.1
+
 pub type Coverage { levels: List<F32> }
 
 pub fn Coverage.new(passage_count: Size) -> Coverage {
-  Coverage { levels: List.filled(passage_count, F32(0)) }
+  Coverage { levels: List.filled(passage_count, chance_similarity) }
 }
 
 // Records that the reader has seen a passage with these links.

@@ -1,5 +1,10 @@
 // Measures how alike passages are, as the cosine of their TF-IDF vectors.
 
+// Rarity is judged as if this many unrelated passages had been supplied too. Otherwise a token that
+// every passage has would weigh nothing, and two copies of a sentence with nothing else beside them
+// wouldn't be alike at all. In a large corpus it matters little, so stop words still fade away.
+const background_passages = 100
+
 // Says that passage number `to` resembles the one that the link belongs to. A strength runs from 0,
 // for no token in common, to 1, for the same tokens in the same proportions.
 //
@@ -79,10 +84,10 @@ fn Index.unit_vector(self, tokens: [Text]) -> List<(Size, F64)> {
   weights.map(((term, weight)) => (term, weight / squares.sqrt()))
 }
 
-// The inverse document frequency of a token that `frequency` of the passages have. It's smoothed to
-// be at least 1. The plain ln(total / frequency) is 0 for a token that every passage has, so two
-// copies of a sentence, with nothing else beside them, wouldn't be alike at all.
-fn rarity(frequency: Int, total: Size) -> F64 { 1.0 + (F64(1 + total) / F64(1 + frequency)).ln() }
+// The inverse document frequency of a token that `frequency` of the passages have.
+fn rarity(frequency: Int, total: Size) -> F64 {
+  (F64(total + background_passages) / F64(1 + frequency)).ln()
+}
 
 fn count_tokens(tokens: [Text]) -> Map<Str, Int> {
   var counts = Map<Str, Int>()

@@ -30,8 +30,8 @@ test "a similarity that equals the threshold makes a link" {
 }
 
 test "an unknown token makes a query less similar" {
-  // The weights are 1 and 1 + ln 2, so the cosine is 1 / sqrt(1 + 1.6931^2).
-  expect links_of("dam burst", ["dam"])[0].strength.is_near(0.50854, 0.00001)
+  // The weights are ln(101 / 2) and ln 101, so the cosine is 3.92197 / hypot(3.92197, 4.61512).
+  expect links_of("dam burst", ["dam"])[0].strength.is_near(0.64756, 0.00001)
 }
 
 test "links agree with the plain formula" (indexed: Sentences, asked: Sentences) {

@@ -1,3 +1,4 @@
+import random
 import ../lexrank { Corpus, Document, Extract, Options, Passage, Place }
 import ./samples { at, document, passage, tokenize }
 
@@ -31,6 +32,21 @@ test "a sentence that fifty reports repeat beats one that two do, though their r
   corpus = Corpus(documents)
   expect corpus.rank(at(0, 0)).is_near(corpus.rank(at(2, 0)), 1e-9)
   expect chosen(corpus.summarize(2)) == [at(2, 0)]
+}
+
+test "chance resemblances between filler don't outweigh a story that every report tells" {
+  // The filler's words follow Zipf's law, as they do in prose whose stop words have been left in.
+  var rng = random.new(1)
+  reports = List.filled_by(10, _ => List.filled_by(100, position => {
+    var tokens = List.filled_by(8 + rng.below(12), _ => "w{30_000.0.pow(rng.float()).floor()}")
+    if position == 7 {
+      tokens += tokenize("old Elm Valley dam broke early Monday flooding town")
+    }
+
+    Passage { tokens, length: 1 }
+  }))
+
+  expect chosen(Corpus(reports).summarize(1)).map(place => place.passage) == [7]
 }
 
 test "a shorter passage is chosen when the best one doesn't fit" {

@@ -2,7 +2,7 @@
 
 fn weight(token: Text, passage: [Text], corpus: [List<Text>]) -> F64 {
   frequency = corpus.count(other => other.has(token))
-  idf = (F64(corpus.size + 1) / F64(frequency + 1)).ln() + 1.0
+  idf = F64(corpus.size + 100).ln() - F64(frequency + 1).ln()
   F64(passage.count(each => each == token)) * idf
 }
 

@@ -68,7 +68,7 @@ fn World.gain(self, included: [Int], choice: Int) -> F64 {
   seen = @read_similarities + included.map(number => @similarities[number])
   var gain = 0.0
   for number, rank in @ranks {
-    var covered = 0.0
+    var covered = 0.1
     for row in seen { covered = max(covered, row[number]) }
     gain += rank * max(@similarities[choice][number] - covered, 0.0)
   }
