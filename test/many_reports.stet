@@ -1,0 +1,66 @@
+// Summarizes fifty long reports, and a few awkward shapes of input, and prints the time each took.
+import lexrank { Corpus, Document, Extract, Passage }
+import random
+
+const report_count = 50
+const report_size = 200
+const story_count = 5
+
+// Words follow Zipf's law, as they do in prose whose stop words have been left in.
+fn random_word(edit rng: random.Rng) -> Text { "w{30_000.0.pow(rng.float()).floor()}" }
+
+// A report opens with each story in its own words, and goes on with filler.
+fn report(edit rng: random.Rng) -> Document {
+  List.filled_by(report_size, position => {
+    var tokens = List.filled_by(8 + rng.below(12), _ => random_word(edit rng))
+    if position < story_count {
+      tokens += List.filled_by(12, word => "story{position}.{word}")
+    }
+
+    depends = position > story_count and rng.below(5) == 0
+    Passage { length: tokens.size, tokens, depends_on: if depends { [position - 1] } else { [] } }
+  })
+}
+
+fn timed_summary(title: Str, take documents: List<Document>, budget: Size) -> Extract {
+  start = Clock.monotonic()
+  corpus = Corpus(documents)
+  ranked = Clock.monotonic()
+  extract = corpus.summarize(budget)
+  Console.print("{title}: ranked in {ranked - start}, summarized in {Clock.monotonic() - ranked}")
+  extract
+}
+
+data Broken { rule: Text }
+
+fn check(holds: Bool, rule: Str) {
+  if not holds { fail Broken { rule } }
+}
+
+fn main() {
+  total = report_size * report_count
+  var rng = random.new(1)
+  reports = List.filled_by(report_count, _ => report(edit rng))
+
+  brief = timed_summary("a brief summary", reports, 200)
+  told = brief.choices.first_items(story_count)
+  check(told.map(choice => choice.place.passage).sorted() == [0, 1, 2, 3, 4], "the stories lead")
+  check(told.all(choice => choice.stands_for.size >= report_count - 1), "each speaks for all")
+  check(brief.length <= 200, "the budget holds")
+
+  whole = timed_summary("no real budget", reports, 1 << 40)
+  check(whole.excerpts.size > total / 2, "most passages are included")
+
+  // Each passage depends on the one before, and the last are the most attractive.
+  chain = List.filled_by(total, position => {
+    depends_on: List<Size> = if position == 0 { [] } else { [position - 1] }
+    tokens = if position < total / 2 { ["a{position}"] } else { ["a{position}", "a{position + 1}"] }
+    Passage { tokens, length: 1, depends_on }
+  })
+
+  chained = timed_summary("one long chain", [chain], total / 2)
+  check(chained.excerpts.size == total / 2, "the first half of the chain is included")
+
+  copies = List.filled(total / 5, Passage { tokens: ["same"], length: 1 })
+  check(timed_summary("all copies", [copies], total).choices.size == 1, "one copy is chosen")
+}
