@@ -107,6 +107,29 @@ pub fn Corpus.near_duplicates(self, place: Place) -> List<Place> {
 // `already_read` has the tokens of each passage that the reader has seen, in these documents or
 // elsewhere. What they cover is discounted, as if they were in the extract.
 pub fn Corpus.summarize(self, budget: Size, already_read: [List<Text>] = []) -> Extract {
+  // The extract never exceeds its budget.
+  claim result.length == result.excerpts.sum(excerpt => excerpt.passage.length)
+  claim result.length <= budget
+
+  // It has only unchanged passages, each once, in source order.
+  claim every excerpt in result.excerpts {
+    @has(excerpt.place)
+      and excerpt.passage == @documents[excerpt.place.document][excerpt.place.passage]
+  }
+
+  claim every i in 1..result.excerpts.size {
+    result.excerpts[i - 1].place < result.excerpts[i].place
+  }
+
+  // A passage appears only with everything that it depends on.
+  claim every excerpt in result.excerpts {
+    every passage in excerpt.passage.depends_on {
+      result.excerpts.any(
+        other => other.place == Place { document: excerpt.place.document, passage }
+      )
+    }
+  }
+
   var coverage = Coverage(@places.size)
   for links in @index.links(already_read.map(tokens => tokens[..]), @options.link_threshold()) {
     coverage.add(links)
@@ -114,6 +137,8 @@ pub fn Corpus.summarize(self, budget: Size, already_read: [List<Text>] = []) -> 
 
   var candidates = Candidates(@places.size), draft = Draft(budget), choices = List<Choice>()
   while candidates.take_best(number => coverage.gain(@links[number], @ranks)) is some(best) {
+    invariant draft.budget == budget and draft.is_sound(@documents)
+
     place = @places[best]
 
     // A passage that's refused now would be refused later too, since the draft only grows.

@@ -1,16 +1,25 @@
 // An extract that's being put together. It keeps the rules on budget, dependencies, order and
 // repetition, whichever passages it's offered.
-import ./passages { Document, Passage, Place }
+import ./passages { Document, Passage, Place, dependencies, exists, total_length }
 
 // A passage of the extract, and where it came from.
 pub data Excerpt { place: Place, passage: Passage }
 
 // Every call on one Draft has to be given the same documents.
-pub type Draft { budget: Size, pub readonly length: Size, included: Set<Place> }
+pub type Draft { pub readonly budget: Size, pub readonly length: Size, included: Set<Place> }
 
 pub fn Draft.new(budget: Size) -> Draft { Draft { budget, length: 0, included: Set() } }
 
 pub fn Draft.has(self, place: Place) -> Bool { @included.has(place) }
+
+// The draft is within its budget, and has everything that its passages depend on.
+pub spec fn Draft.is_sound(self, documents: [Document]) -> Bool {
+  @length == total_length(documents, @included.keys())
+    and @length <= @budget
+    and every place in @included {
+      every other in dependencies(documents, place) { @has(other) }
+    }
+}
 
 // Includes a passage with all that it depends on, and returns the dependencies that weren't
 // already in, in source order. It changes nothing and returns none if the passage is already in, if
@@ -21,38 +30,98 @@ pub fn Draft.offer(
   place: Place,
   near_duplicates: [Place],
 ) -> List<Place>? {
-  if @included.has(place) or near_duplicates.any(other => @included.has(other)) { return none }
+  claim @budget == old @budget
+  claim if (old self).is_sound(documents) { @is_sound(documents) }
+
+  if @has(place) or near_duplicates.any(other => @has(other)) { return none }
   needed = try @needed_for(documents, place)
   if near_duplicates.any(other => needed.has(other)) { return none }
-  for each in needed {
-    @included.add(each)
-    @length += documents[each.document][each.passage].length
+  @include(documents, needed.keys())
+  prove every each: Place { @has(each) == ((old self).has(each) or needed.has(each)) }
+  needed.keys().filter(each => each != place).sorted()
+}
+
+fn Draft.include(edit self, documents: [Document], places: [Place]) {
+  proved require every place in places { not @has(place) }
+  proved require every i in 0..places.size {
+    every j in 0..i { places[i] != places[j] }
   }
 
-  needed.keys().filter(each => each != place).sorted()
+  claim @budget == old @budget
+  claim @included.keys() == (old @included).keys() + places
+  claim every place: Place { @has(place) == ((old self).has(place) or places.has(place)) }
+  claim @length == old @length + total_length(documents, places)
+
+  for at, place in places {
+    invariant @included.keys() == (old @included).keys() + places[..at]
+    invariant @length == old @length + total_length(documents, places[..at])
+
+    @included.add(place)
+    @length += documents[place.document][place.passage].length
+  }
 }
 
 // Finds a passage and those that it depends on, directly or not, which aren't in yet. It returns
 // none as soon as they overrun the budget, so a long chain is only followed as far as could fit.
 fn Draft.needed_for(self, documents: [Document], place: Place) -> Set<Place>? {
+  claim if result is some(needed) {
+    needed.has(place) and total_length(documents, needed.keys()) <= @budget - @length
+  }
+
+  claim if result is some(needed) {
+    every each in needed { each == place or not @has(each) }
+  }
+
+  claim if result is some(needed) {
+    every each in needed {
+      every other in dependencies(documents, each) { @has(other) or needed.has(other) }
+    }
+  }
+
   var needed = Set.of([place]), next = 0, room = @budget - @length
   while next < needed.size {
-    passage = documents[place.document][needed.key_at(next).passage]
-    if passage.length > room { return none }
-    room -= passage.length
-    for position in passage.depends_on {
-      dependency = Place { document: place.document, passage: position }
-      if not @included.has(dependency) { needed.add(dependency) }
+    invariant 0 <= next <= needed.size and needed.has(place) and (next == 0 or room >= 0)
+    invariant room == @budget - @length - total_length(documents, needed.keys()[..next])
+    invariant every each in needed { each == place or not @has(each) }
+    invariant every each in needed.keys()[..next] {
+      every other in dependencies(documents, each) { @has(other) or needed.has(other) }
     }
 
+    current = needed.key_at(next)
+    length = documents[current.document][current.passage].length
+    if length > room { return none }
+    room -= length
+    @add_dependencies(documents, current, edit needed)
     next += 1
   }
 
   needed
 }
 
+// Adds to `needed` the passages that this one directly depends on, unless they're already in.
+fn Draft.add_dependencies(self, documents: [Document], place: Place, edit needed: Set<Place>) {
+  claim (old needed).keys().is_prefix_of(needed.keys())
+  claim every each in old needed { needed.has(each) }
+  claim every each in needed { (old needed).has(each) or not @has(each) }
+  claim every other in dependencies(documents, place) { @has(other) or needed.has(other) }
+
+  for passage in documents[place.document][place.passage].depends_on {
+    dependency = Place { document: place.document, passage }
+    if not @has(dependency) { needed.add(dependency) }
+  }
+}
+
 // Copies out the included passages, in source order.
 pub fn Draft.excerpts(self, documents: [Document]) -> List<Excerpt> {
+  claim every excerpt in result {
+    exists(documents, excerpt.place)
+      and excerpt.passage == documents[excerpt.place.document][excerpt.place.passage]
+  }
+
+  claim every i in 1..result.size { result[i - 1].place < result[i].place }
+  claim every place: Place { @has(place) == result.any(excerpt => excerpt.place == place) }
+  claim if @is_sound(documents) { result.sum(excerpt => excerpt.passage.length) == @length }
+
   places = @included.keys().sorted()
   places.map(place => Excerpt { place, passage: documents[place.document][place.passage] })
 }

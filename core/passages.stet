@@ -50,3 +50,22 @@ pub fn all_places(documents: [Document]) -> List<Place> {
 
   places
 }
+
+// These are for claims.
+
+pub spec fn exists(documents: [Document], place: Place) -> Bool {
+  place.document < documents.size and place.passage < documents[place.document].size
+}
+
+pub spec fn total_length(documents: [Document], places: [Place]) -> Int {
+  places.sum(place => {
+    if exists(documents, place) { documents[place.document][place.passage].length } else { 0 }
+  })
+}
+
+// The places of the passages that this one directly depends on.
+pub spec fn dependencies(documents: [Document], place: Place) -> [Place] {
+  if not exists(documents, place) { return [] }
+  positions = documents[place.document][place.passage].depends_on
+  positions.map(passage => Place { document: place.document, passage })
+}
