@@ -130,14 +130,47 @@ pub fn Corpus.summarize(self, budget: Size, already_read: [List<Text>] = []) -> 
     }
   }
 
+  // The choices account for the whole extract, and none is too similar to what was in by its turn.
+  claim every place: Place {
+    result.excerpts.any(excerpt => excerpt.place == place) == brings(result.choices, place)
+  }
+
+  claim @avoids_repeats(result.choices)
+
+  var draft = Draft(budget)
+  choices = @choose(edit draft, @coverage_of(already_read))
+  stands_for = @attribute(choices, draft)
+  Extract {
+    excerpts: draft.excerpts(@documents),
+    choices: List.filled_by(choices.size, turn => Choice {
+      ..choices[turn],
+      stands_for: stands_for[turn],
+    }),
+    length: draft.length,
+  }
+}
+
+fn Corpus.coverage_of(self, already_read: [List<Text>]) -> Coverage {
   var coverage = Coverage(@places.size)
   for links in @index.links(already_read.map(tokens => tokens[..]), @options.link_threshold()) {
     coverage.add(links)
   }
 
-  var candidates = Candidates(@places.size), draft = Draft(budget), choices = List<Choice>()
+  coverage
+}
+
+// Fills an empty draft, and returns the choices that it took.
+fn Corpus.choose(self, edit draft: Draft, take start: Coverage) -> List<Choice> {
+  proved require draft.is_sound(@documents) and every place: Place { not draft.has(place) }
+  claim draft.budget == old draft.budget and draft.is_sound(@documents)
+  claim every place: Place { draft.has(place) == brings(result, place) }
+  claim @avoids_repeats(result)
+
+  var coverage = start, candidates = Candidates(@places.size), choices = List<Choice>()
   while candidates.take_best(number => coverage.gain(@links[number], @ranks)) is some(best) {
-    invariant draft.budget == budget and draft.is_sound(@documents)
+    invariant draft.budget == old draft.budget and draft.is_sound(@documents)
+    invariant every each: Place { draft.has(each) == brings(choices, each) }
+    invariant @avoids_repeats(choices)
 
     place = @places[best]
 
@@ -147,12 +180,26 @@ pub fn Corpus.summarize(self, budget: Size, already_read: [List<Text>] = []) -> 
     choices.push(Choice { place, context })
   }
 
-  choice_links = choices.map(choice => @links[@number(choice.place)][..])
-  for at, numbers in attribution.attribute(choice_links, @places.map(place => draft.has(place))) {
-    choices[at].stands_for = numbers.map(number => @places[number])
-  }
+  choices
+}
 
-  Extract { excerpts: draft.excerpts(@documents), choices, length: draft.length }
+// Returns the passages that each choice stands for.
+fn Corpus.attribute(self, choices: [Choice], draft: Draft) -> List<List<Place>> {
+  links = choices.map(choice => @links[@number(choice.place)][..])
+  groups = attribution.attribute(links, @places.map(place => draft.has(place)))
+  groups.map(numbers => numbers.map(number => @places[number]))
 }
 
 fn Corpus.number(self, place: Place) -> Size { @first_numbers[place.document] + place.passage }
+
+// Whether one of these choices puts the passage in the extract, as itself or as its context.
+spec fn brings(choices: [Choice], place: Place) -> Bool {
+  choices.any(choice => choice.place == place or choice.context.has(place))
+}
+
+// No choice has a near-duplicate among the earlier choices, their context or its own.
+spec fn Corpus.avoids_repeats(self, choices: [Choice]) -> Bool {
+  every turn, choice in choices {
+    every other in @near_duplicates(choice.place) { not brings(choices[..turn + 1], other) }
+  }
+}

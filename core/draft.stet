@@ -32,6 +32,16 @@ pub fn Draft.offer(
 ) -> List<Place>? {
   claim @budget == old @budget
   claim if (old self).is_sound(documents) { @is_sound(documents) }
+  claim if result is none { identical(self, old self) }
+  claim if result is some(context) {
+    every each: Place {
+      @has(each) == ((old self).has(each) or each == place or context.has(each))
+    }
+  }
+
+  claim if result is not none {
+    every other in near_duplicates { not @has(other) }
+  }
 
   if @has(place) or near_duplicates.any(other => @has(other)) { return none }
   needed = try @needed_for(documents, place)
