@@ -66,6 +66,9 @@ pub type Corpus {
 // number, and memory in proportion to the links.
 pub fn Corpus.new(take documents: List<Document>, options: Options = Options {}) -> Corpus
     fails BadDependency {
+  claim succeeds == (old documents).all(document => passages.points_back(document))
+  claim if succeeds { result.documents == old documents }
+
   passages.check_dependencies(documents)
   places = passages.all_places(documents)
   first_numbers: List<Size> = List.filled_by(documents.size, document => {

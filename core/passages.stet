@@ -32,6 +32,8 @@ BadDependency is Shown {
 // Fails at the first dependency that doesn't point back, since no extract in source order could
 // put it ahead of the passage that needs it.
 pub fn check_dependencies(documents: [Document]) fails BadDependency {
+  claim succeeds == documents.all(document => points_back(document))
+
   for document, passages in documents {
     for position, passage in passages {
       if passage.depends_on.first_where(other => other >= position) is some(depends_on) {
@@ -52,6 +54,13 @@ pub fn all_places(documents: [Document]) -> List<Place> {
 }
 
 // These are for claims.
+
+// Every dependency is on an earlier passage.
+pub spec fn points_back(document: [Passage]) -> Bool {
+  every position, passage in document {
+    every other in passage.depends_on { other < position }
+  }
+}
 
 pub spec fn exists(documents: [Document], place: Place) -> Bool {
   place.document < documents.size and place.passage < documents[place.document].size
