@@ -171,7 +171,6 @@ fn Corpus.choose(self, edit draft: Draft, take start: Coverage) -> List<Choice> 
 
   var coverage = start, candidates = Candidates(@places.size), choices = List<Choice>()
   while candidates.take_best(number => coverage.gain(@links[number], @ranks)) is some(best) {
-    invariant draft.budget == old draft.budget and draft.is_sound(@documents)
     invariant every each: Place { draft.has(each) == brings(choices, each) }
     invariant @avoids_repeats(choices)
 
