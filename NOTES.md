@@ -13,3 +13,16 @@
 5. No passage is chosen for its own sake if it's too similar to one that's already included.
 6. Of the passages that could go in, the next choice is the one that speaks for most of what I haven't yet seen.
 7. A choice stands only for passages that resemble it.
+
+## Other rules
+- Of passages with equal scores, the first in source order is chosen.
+- Length decides only whether a passage fits. A short one gets no bonus, and a choice gets no credit for its context.
+- A passage with no tokens is never chosen, but can come in as context.
+- Context counts as included. It discounts and bars later choices, and a passage isn't chosen if it's too similar to its own context.
+- Context comes in even if it repeats something in the extract or something already read, and it's paid for from the budget.
+- A passage that was read word for word is never chosen. What was read changes no rank.
+- A passage outside the extract belongs to the one choice that it's most like, or to the earlier of two that tie. If it's linked to no choice, nothing stands for it. Context stands for nothing.
+- Passages that share no token are never linked or too similar, even with a threshold of 0. If `too_similar` is below `linked`, passages are linked from `too_similar` up.
+- Only similarity above 0.1 adds to a score, whatever `linked` is, since less than that is mostly chance.
+- A token's weight is its count times ln((passages + 100) / (passages that have it + 1)).
+- A passage doesn't vote for itself, so one that resembles nothing has the lowest rank. It can still be chosen if there's room.

@@ -1,3 +1,73 @@
 # lexrank
+A Stet package that picks the passages that best represent one or more documents, within a length budget and with the earlier passages that they depend on. You split and tokenize the text, so it suits any language and any unit of length.
 
-A Stet package that picks the passages that best represent one or more documents. SPEC.md says what it's for, and NOTES.md has its rules.
+Add it to a program with `stet add PATH/TO/THIS/FOLDER local/lexrank`.
+
+```stet
+import local/lexrank { Corpus, Passage }
+
+fn sentence(text: Str, take depends_on: List<Size> = []) -> Passage {
+  tokens = text.words().map(word => word.lower_ascii())
+  Passage { text, length: tokens.size, tokens, depends_on }
+}
+
+fn main() {
+  corpus = Corpus([
+    [sentence("The old dam broke"), sentence("It flooded Elm Valley", depends_on: [0])],
+    [sentence("Water flooded Elm Valley overnight"), sentence("Schools are shut")],
+    [sentence("Elm Valley is flooded and without power")],
+  ])
+
+  extract = corpus.summarize(budget: 8)
+  for excerpt in extract.excerpts { Console.print(excerpt.passage.text) }
+  for choice in extract.choices {
+    Console.print("{choice.place} stands for {choice.stands_for.size} others")
+  }
+}
+```
+```text
+The old dam broke
+It flooded Elm Valley
+Place { document: 0, passage: 1 } stands for 2 others
+```
+
+demo/main.stet goes further, with stop words, pronouns and a follow-up summary. Run it with `stet run demo/main.stet`.
+
+## Calls
+| Call | What it does |
+|-|-|
+| `Corpus(documents, options)` | Links and ranks the passages. It fails with `BadDependency` if one depends on anything but an earlier passage of its document. |
+| `corpus.summarize(budget, already_read)` | Returns an `Extract`. `already_read` is optional, and has the tokens of each passage that the reader has seen, here or elsewhere. |
+| `corpus.rank(place)` | Returns a passage's LexRank. The ranks add up to 1. |
+| `corpus.near_duplicates(place)` | Lists the passages that are too similar to this one. |
+| `corpus.has(place)` | Says whether a place exists, which the last two calls require. |
+
+An `Extract` has the `excerpts` to show, in source order, their total `length`, and the `choices`, best first. Each choice has its `place`, the `context` that it brought in, and the passages that it `stands_for`.
+
+| Option | Default | Meaning |
+|-|-|-|
+| `linked` | 0.1 | Passages that are at least this similar are linked. |
+| `too_similar` | 0.5 | A passage isn't chosen if it's at least this similar to one in the extract. |
+
+## How it chooses
+1. Similarity is the cosine of TF-IDF vectors. Tokens are compared exactly, and results are best if you fold their case and drop stop words.
+2. Ranks come from a random walk over the links, weighted by similarity, with a damping of 0.85.
+3. A passage's score is the rank of itself and of those linked to it, each weighted by how much better it resembles them than anything chosen or read does.
+4. The best passage that fits with its dependencies is chosen, and scores are discounted again, until nothing more can be added. This is greedy, so another set of passages may fill the budget better.
+
+Building a corpus takes time in proportion to the square of the number of passages, and 8 bytes for each link in each direction. On synthetic prose, 10,000 passages took 0.2 s, and 50,000 took 4 s. A summary then took at most about a tenth of that, so keep the corpus if you want several. The worst cases at scale are passages that are all alike (800 MB for 10,000) and one unbroken chain of dependencies (8 s for a summary of 50,000).
+
+## What's proved
+For every call of `summarize` that returns:
+- The excerpts' lengths add up to the extract's `length`, which is within the budget.
+- Each excerpt is an unchanged passage of your documents. They're in source order, and none appears twice.
+- Every passage that an excerpt depends on is an excerpt too.
+- The excerpts are exactly the choices and their context.
+- None of a choice's `near_duplicates` is an earlier choice, or in the context of that choice or an earlier one. Measuring similarity, and so finding the near-duplicates, is only tested.
+
+`Corpus` keeps your documents as they are, and fails exactly when a dependency doesn't point back.
+
+## What's only tested
+Generated documents are checked against a slow, plain model (tests/) for the similarities, the ranks, that each choice is the best one allowed, that the extract doesn't stop early, that context is no more than is needed, and what each choice stands for. test/many_reports.stet runs fifty reports of 200 passages each.
+
+Indexes and sums are checked at run time where they aren't proved. An option outside 0 to 1, a negative length or budget, or a place that doesn't exist is the caller's mistake, and panics.
