@@ -99,6 +99,15 @@ test "the limit holds even when it's below the threshold for links" {
   expect texts(corpus.summarize(100)) == ["a b"]
 }
 
+test "below the threshold for links, a choice doesn't stand for a passage" {
+  documents = [document(["a b", "b c", "c a"])]  // Each pair's cosine is 0.5.
+  linked = Corpus(documents, Options { linked: 0.5, too_similar: 1.0 })
+  expect linked.summarize(2).choices[0].stands_for == [at(0, 1), at(0, 2)]
+
+  apart = Corpus(documents, Options { linked: 0.51, too_similar: 1.0 })
+  expect apart.summarize(2).choices[0].stands_for == []
+}
+
 test "with a limit of 0, no two choices share a token" {
   corpus = Corpus([document(["a b c d e f", "f g h i j k", "z"])], Options { too_similar: 0.0 })
   expect texts(corpus.summarize(100)) == ["a b c d e f", "z"]

@@ -4,6 +4,9 @@ import ../lexrank { Corpus, Document, Extract, Options, Passage, Place }
 import ./model
 import ./samples { Sentences, Sketches, at, documents_of, places_in, tokens_of_each }
 
+// The options, as the model's F64s.
+data Limits { linked: F64, too_similar: F64 }
+
 // Everything that the rules speak of, with passages numbered in source order.
 type World {
   places: List<Place>,
@@ -19,16 +22,16 @@ fn World.new(
   documents: [Document],
   budget: Size,
   already_read: [List<Text>],
-  too_similar: F64,
+  limits: Limits,
 ) -> World {
   passages = documents.flat_map(document => document)
   corpus = passages.map(passage => passage.tokens)
-  linked = min(0.1, too_similar)
+  linked = min(limits.linked, limits.too_similar)
   World {
     places: places_in(documents),
     passages,
     budget,
-    too_similar,
+    too_similar: limits.too_similar,
     ranks: model.ranks(corpus, linked),
     similarities: corpus.map(a => corpus.map(b => model.linked_similarity(a, b, corpus, linked))),
     read_similarities: already_read.map(a => {
@@ -55,12 +58,15 @@ fn World.after_choosing(self, included: [Int], choice: Int) -> List<Int> {
 
 fn World.length(self, included: [Int]) -> Int { included.sum(number => @passages[number].length) }
 
+// Passages that share no token are never too similar, even with a limit of 0.
+fn World.is_repeat(self, number: Int, other: Int) -> Bool {
+  similarity = @similarities[number][other]
+  other != number and similarity > 0.0 and model.reaches(similarity, @too_similar)
+}
+
 fn World.may_choose(self, included: [Int], choice: Int) -> Bool {
   after = @after_choosing(included, choice)
-  repeats = after.any(other => {
-    other != choice and model.reaches(@similarities[choice][other], @too_similar)
-  })
-
+  repeats = after.any(other => @is_repeat(choice, other))
   not included.has(choice) and @length(after) <= @budget and not repeats
 }
 
@@ -97,7 +103,15 @@ fn World.speaker(self, choices: [Int], number: Int) -> Int? {
   best
 }
 
-fn World.check(self, extract: Extract) {
+fn World.check_corpus(self, corpus: Corpus) {
+  for number, place in @places {
+    expect corpus.rank(place).is_near(@ranks[number], 1e-6)
+    expect corpus.near_duplicates(place)
+      == @places.filter(other => @is_repeat(number, @number(other)))
+  }
+}
+
+fn World.check_extract(self, extract: Extract) {
   var included = List<Int>()
   choices = extract.choices.map(choice => @number(choice.place))
   for turn, choice in choices {
@@ -106,6 +120,12 @@ fn World.check(self, extract: Extract) {
 
     // The package keeps similarities and gains to seven digits.
     expect @gain(included, choice).is_near(@best_gain(included), 1e-6)
+
+    // A tie goes to the first in source order.
+    for earlier in 0..choice {
+      if not @may_choose(included, earlier) { continue }
+      expect not @gain(included, earlier).is_near(@gain(included, choice), 1e-14)
+    }
 
     after = @after_choosing(included, choice)
     context = after.filter(number => number != choice and not included.has(number))
@@ -124,16 +144,34 @@ fn World.check(self, extract: Extract) {
   }
 }
 
-fn check_rules(documents: [Document], budget: Size, already_read: [List<Text>], too_similar: F64) {
-  corpus = Corpus(documents, Options { too_similar: F32(too_similar) })
-  World(documents, budget, already_read, too_similar).check(corpus.summarize(budget, already_read))
+fn check_rules(documents: [Document], budget: Size, already_read: [List<Text>], limits: Limits) {
+  options = Options { linked: F32(limits.linked), too_similar: F32(limits.too_similar) }
+  corpus = Corpus(documents, options)
+  world = World(documents, budget, already_read, limits)
+  world.check_corpus(corpus)
+  world.check_extract(corpus.summarize(budget, already_read))
 }
 
 type Budget = Int where 0 <= it <= 40
 
 test "small extracts keep the rules" (sketches: Sketches, budget: Budget, seen: Sentences) {
   already_read = tokens_of_each(seen).first_items(each(0, 2))
-  check_rules(documents_of(sketches), budget, already_read, each(0.05, 0.5, 1.0))
+  limits = Limits { linked: 0.1, too_similar: each(0.05, 0.5, 1.0) }
+  check_rules(documents_of(sketches), budget, already_read, limits)
+}
+
+type Tenths = Int where 0 <= it <= 10
+
+test "small extracts keep the rules, whatever the options" (
+  sketches: Sketches,
+  budget: Budget,
+  seen: Sentences,
+  linked: Tenths,
+  too_similar: Tenths,
+) {
+  already_read = tokens_of_each(seen).first_items(each(0, 2))
+  limits = Limits { linked: F64(linked) / 10.0, too_similar: F64(too_similar) / 10.0 }
+  check_rules(documents_of(sketches), budget, already_read, limits)
 }
 
 // Low-numbered words are the commoner ones.
@@ -154,5 +192,6 @@ test "extracts of fuller documents keep the rules" {
   }))
 
   already_read = List.filled_by(rng.below(3), _ => random_tokens(edit rng))
-  check_rules(documents, each(30, 1000), already_read, 0.5)
+  limits = Limits { linked: each(0.0, 0.1, 0.3, 0.8), too_similar: 0.5 }
+  check_rules(documents, each(30, 1000), already_read, limits)
 }
