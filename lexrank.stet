@@ -6,6 +6,7 @@ import ./core/attribution
 import ./core/centrality
 import ./core/coverage { Candidates, Coverage }
 import ./core/draft as drafts { Draft }
+import ./core/numbering as numberings { Numbering }
 import ./core/passages
 import ./core/similarity { Index, Link }
 
@@ -53,14 +54,15 @@ fn Options.link_threshold(self) -> Similarity { min(@linked, @too_similar) }
 pub type Corpus {
   pub readonly documents: List<Document>,
   options: Options,
-  // Passages are numbered through all the documents. These two convert between numbers and places.
-  places: List<Place>,
-  first_numbers: List<Size>,
+  numbering: Numbering,
   index: Index,
   // For each passage's number.
   links: List<List<Link>>,
   ranks: List<F64>,
 }
+  claim every place: Place {
+    @numbering.places.has(place) == passages.exists(@documents, place)
+  }
 
 // Links and ranks the documents' passages. It takes time in proportion to the square of their
 // number, and memory in proportion to the links.
@@ -70,16 +72,12 @@ pub fn Corpus.new(take documents: List<Document>, options: Options = Options {})
   claim if succeeds { result.documents == old documents }
 
   passages.check_dependencies(documents)
-  places = passages.all_places(documents)
-  first_numbers: List<Size> = List.filled_by(documents.size, document => {
-    places.partition_point(place => place.document < document)
-  })
-
-  tokens = places.map(place => documents[place.document][place.passage].tokens[..])
+  numbering = Numbering(documents)
+  tokens = numbering.places.map(place => documents[place.document][place.passage].tokens[..])
   index = Index(tokens)
   links = index.links(tokens, options.link_threshold())
   ranks = centrality.ranks(links)
-  Corpus { documents, options, places, first_numbers, index, links, ranks }
+  Corpus { documents, options, numbering, index, links, ranks }
 }
 
 // Whether there's a passage at this place.
@@ -91,16 +89,16 @@ pub fn Corpus.has(self, place: Place) -> Bool {
 pub fn Corpus.rank(self, place: Place) -> F64 {
   require @has(place)
 
-  @ranks[@number(place)]
+  @ranks[@numbering.number(place)]
 }
 
 // The other passages that are too similar to this one, in source order.
 pub fn Corpus.near_duplicates(self, place: Place) -> List<Place> {
   require @has(place)
 
-  number = @number(place)
+  number = @numbering.number(place)
   links = @links[number].filter(link => link.to != number and link.strength >= @options.too_similar)
-  links.map(link => @places[link.to])
+  links.map(link => @numbering.places[link.to])
 }
 
 // Chooses passages one at a time, until every one that's left is too long, is too similar to the
@@ -154,7 +152,7 @@ pub fn Corpus.summarize(self, budget: Size, already_read: [List<Text>] = []) -> 
 }
 
 fn Corpus.coverage_of(self, already_read: [List<Text>]) -> Coverage {
-  var coverage = Coverage(@places.size)
+  var coverage = Coverage(@numbering.places.size)
   for links in @index.links(already_read.map(tokens => tokens[..]), @options.link_threshold()) {
     coverage.add(links)
   }
@@ -169,16 +167,16 @@ fn Corpus.choose(self, edit draft: Draft, take start: Coverage) -> List<Choice> 
   claim every place: Place { draft.has(place) == brings(result, place) }
   claim @avoids_repeats(result)
 
-  var coverage = start, candidates = Candidates(@places.size), choices = List<Choice>()
+  var coverage = start, candidates = Candidates(@numbering.places.size), choices = List<Choice>()
   while candidates.take_best(number => coverage.gain(@links[number], @ranks)) is some(best) {
     invariant every each: Place { draft.has(each) == brings(choices, each) }
     invariant @avoids_repeats(choices)
 
-    place = @places[best]
+    place = @numbering.places[best]
 
     // A passage that's refused now would be refused later too, since the draft only grows.
     context = draft.offer(@documents, place, @near_duplicates(place)) else continue
-    for added in context + [place] { coverage.add(@links[@number(added)]) }
+    for added in context + [place] { coverage.add(@links[@numbering.number(added)]) }
     choices.push(Choice { place, context })
   }
 
@@ -187,12 +185,10 @@ fn Corpus.choose(self, edit draft: Draft, take start: Coverage) -> List<Choice> 
 
 // Returns the passages that each choice stands for.
 fn Corpus.attribute(self, choices: [Choice], draft: Draft) -> List<List<Place>> {
-  links = choices.map(choice => @links[@number(choice.place)][..])
-  groups = attribution.attribute(links, @places.map(place => draft.has(place)))
-  groups.map(numbers => numbers.map(number => @places[number]))
+  links = choices.map(choice => @links[@numbering.number(choice.place)][..])
+  groups = attribution.attribute(links, @numbering.places.map(place => draft.has(place)))
+  groups.map(numbers => numbers.map(number => @numbering.places[number]))
 }
-
-fn Corpus.number(self, place: Place) -> Size { @first_numbers[place.document] + place.passage }
 
 // Whether one of these choices puts the passage in the extract, as itself or as its context.
 spec fn brings(choices: [Choice], place: Place) -> Bool {

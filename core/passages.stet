@@ -43,16 +43,6 @@ pub fn check_dependencies(documents: [Document]) fails BadDependency {
   }
 }
 
-// Lists every passage's place, in source order.
-pub fn all_places(documents: [Document]) -> List<Place> {
-  var places = List<Place>()
-  for document, passages in documents {
-    for passage in 0..passages.size { places.push(Place { document, passage }) }
-  }
-
-  places
-}
-
 // These are for claims.
 
 // Every dependency is on an earlier passage.
