@@ -75,7 +75,7 @@ pub fn Corpus.new(take documents: List<Document>, options: Options = Options {})
   numbering = Numbering(documents)
   tokens = numbering.places.map(place => documents[place.document][place.passage].tokens[..])
   index = Index(tokens)
-  links = index.links(tokens, options.link_threshold())
+  links = tokens.map(each => index.links(each, options.link_threshold()))
   ranks = centrality.ranks(links)
   Corpus { documents, options, numbering, index, links, ranks }
 }
@@ -153,8 +153,8 @@ pub fn Corpus.summarize(self, budget: Size, already_read: [List<Text>] = []) -> 
 
 fn Corpus.coverage_of(self, already_read: [List<Text>]) -> Coverage {
   var coverage = Coverage(@numbering.places.size)
-  for links in @index.links(already_read.map(tokens => tokens[..]), @options.link_threshold()) {
-    coverage.add(links)
+  for tokens in already_read {
+    coverage.add(@index.links(tokens, @options.link_threshold()))
   }
 
   coverage

@@ -17,7 +17,7 @@ data Posting { passage: u32, weight: F64 }
 
 // An inverted index, so that a passage is only compared with those that share a token with it.
 pub type Index {
-  passage_count: Size,
+  pub readonly passage_count: Size,
   terms: Map<Text, Size>,         // Gives each distinct token a number, which is called a term.
   rarities: List<F64>,            // For each term, its inverse document frequency.
   postings: List<List<Posting>>,  // For each term, the passages that have it.
@@ -25,6 +25,8 @@ pub type Index {
 
 // Indexes passages by their tokens, and numbers them in the order given.
 pub fn Index.new(passages: [[Text]]) -> Index {
+  claim result.passage_count == passages.size
+
   var frequencies = Map<Text, Int>()
   for tokens in passages {
     for token, _ in count_tokens(tokens) { frequencies.increment(token) }
@@ -46,27 +48,72 @@ pub fn Index.new(passages: [[Text]]) -> Index {
   index
 }
 
-// Returns each query's links to the indexed passages that are at least `threshold` similar to it. A
-// query that was itself indexed is linked to itself, unless it has no tokens.
-pub fn Index.links(self, queries: [[Text]], threshold: F32) -> List<List<Link>> {
-  var cosines = List.filled(@passage_count, 0.0), rows = List<List<Link>>()
-  for tokens in queries {
-    for (term, weight) in @unit_vector(tokens) {
-      for posting in @postings[term] { cosines[posting.passage] += weight * posting.weight }
+// Returns a passage's links to the indexed passages that are at least `threshold` similar to it. A
+// passage that was itself indexed is linked to itself, unless it has no tokens.
+pub fn Index.links(self, tokens: [Text], threshold: F32) -> List<Link> {
+  claim @are_links(result, tokens, threshold)
+
+  var row = List<Link>()
+  cosines = @cosines(tokens)
+  for to, cosine in cosines {
+    invariant every j in 0..row.size {
+      every i in 0..j { row[i].to < row[j].to }
     }
 
-    var row = List<Link>()
-    for to, cosine in cosines {
-      strength = F32(cosine)
-      if strength >= threshold and strength > 0.0 { row.push(Link { to: u32(to), strength }) }
+    invariant every link in row {
+      link.to < to
+        and identical(link.strength, @similarity(tokens, link.to))
+        and meets(link.strength, threshold)
     }
 
-    row.shrink_to_fit()
-    rows.push(row)
-    cosines.fill(0.0)
+    invariant every number in 0..to {
+      if meets(@similarity(tokens, number), threshold) { row.any(link => link.to == number) }
+    }
+
+    strength = F32(cosine)
+    if strength >= threshold and strength > 0.0 { row.push(Link { to: u32(to), strength }) }
   }
 
-  rows
+  row.shrink_to_fit()
+  row
+}
+
+// How similar some tokens are to the indexed passage with this number. Claims take this as given,
+// since the arithmetic in `cosines` is only tested.
+pub spec fn Index.similarity(self, tokens: [Text], number: Int) -> F32 {
+  F32(@cosines(tokens).get(number) else 0.0)
+}
+
+// Passages with no token in common meet no threshold, even one of 0.
+pub spec fn meets(similarity: F32, threshold: F32) -> Bool {
+  similarity >= threshold and similarity > 0.0
+}
+
+// The links are to just the passages that are similar enough, in order, and say how similar each
+// is.
+pub spec fn Index.are_links(self, links: [Link], tokens: [Text], threshold: F32) -> Bool {
+  (every j in 0..links.size {
+    every i in 0..j { links[i].to < links[j].to }
+  })
+    and (every link in links {
+      link.to < @passage_count
+        and identical(link.strength, @similarity(tokens, link.to))
+        and meets(link.strength, threshold)
+    })
+    and every number in 0..@passage_count {
+      if meets(@similarity(tokens, number), threshold) { links.any(link => link.to == number) }
+    }
+}
+
+fn Index.cosines(self, tokens: [Text]) -> List<F64> {
+  claim result.size == @passage_count
+
+  var cosines = List.filled(@passage_count, 0.0)
+  for (term, weight) in @unit_vector(tokens) {
+    for posting in @postings[term] { cosines[posting.passage] += weight * posting.weight }
+  }
+
+  cosines
 }
 
 // Returns the weight of each term in a passage. A token that isn't in the index has no term, but

@@ -4,8 +4,7 @@ import ../tests/samples { Sentences, tokenize }
 fn links_of(query: Str, sentences: [Str], threshold: F32 = 0.0) -> List<Link> {
   passages = sentences.map(sentence => tokenize(sentence))
   index = Index.new(passages.map(tokens => tokens[..]))
-  tokens = tokenize(query)
-  index.links([tokens[..]], threshold)[0]
+  index.links(tokenize(query), threshold)
 }
 
 test "copies are fully alike, in any word order, even with no other passage" {
@@ -37,12 +36,12 @@ test "an unknown token makes a query less similar" {
 test "links agree with the plain formula" (indexed: Sentences, asked: Sentences) {
   passages = samples.tokens_of_each(indexed)
   queries = passages + samples.tokens_of_each(asked)
-  rows = Index.new(passages.map(tokens => tokens[..])).links(queries.map(tokens => tokens[..]), 0.3)
-  expect rows.size == queries.size
-  for at, query in queries {
+  index = Index.new(passages.map(tokens => tokens[..]))
+  for query in queries {
+    links = index.links(query, 0.3)
     for number, passage in passages {
       expected = model.linked_similarity(query, passage, passages, 0.3)
-      found = rows[at].filter(link => link.to == number)
+      found = links.filter(link => link.to == number)
       expect found.size == Int(expected > 0.0)
       expect found.all(link => F64(link.strength).is_near(expected, 1e-6))
     }
