@@ -7,8 +7,8 @@ import ./core/centrality
 import ./core/coverage { Candidates, Coverage }
 import ./core/draft as drafts { Draft }
 import ./core/numbering as numberings { Numbering }
-import ./core/passages
-import ./core/similarity { Index, Link }
+import ./core/passages { exists, in_source_order, tokens_at }
+import ./core/similarity { Index, Link, meets }
 
 pub type Passage = passages.Passage
 pub type Document = passages.Document
@@ -60,8 +60,10 @@ pub type Corpus {
   links: List<List<Link>>,
   ranks: List<F64>,
 }
-  claim every place: Place {
-    @numbering.places.has(place) == passages.exists(@documents, place)
+  claim every place: Place { @numbering.places.has(place) == exists(@documents, place) }
+  claim @index.passage_count == @numbering.places.size and @links.size == @numbering.places.size
+  claim every number, place in @numbering.places {
+    @index.are_links(@links[number], tokens_at(@documents, place), @options.link_threshold())
   }
 
 // Links and ranks the documents' passages. It takes time in proportion to the square of their
@@ -69,7 +71,17 @@ pub type Corpus {
 pub fn Corpus.new(take documents: List<Document>, options: Options = Options {}) -> Corpus
     fails BadDependency {
   claim succeeds == (old documents).all(document => passages.points_back(document))
-  claim if succeeds { result.documents == old documents }
+  claim if succeeds {
+    result.documents == old documents and identical(result.options, options)
+  }
+
+  // Similarity is measured against just these documents' passages.
+  claim if succeeds {
+    identical(
+      result.index,
+      Index(result.numbering.places.map(place => tokens_at(old documents, place))),
+    )
+  }
 
   passages.check_dependencies(documents)
   numbering = Numbering(documents)
@@ -95,6 +107,8 @@ pub fn Corpus.rank(self, place: Place) -> F64 {
 // The other passages that are too similar to this one, in source order.
 pub fn Corpus.near_duplicates(self, place: Place) -> List<Place> {
   require @has(place)
+  claim every other: Place { result.has(other) == @is_too_similar(place, other) }
+  claim in_source_order(result)
 
   number = @numbering.number(place)
   links = @links[number].filter(link => link.to != number and link.strength >= @options.too_similar)
@@ -190,14 +204,28 @@ fn Corpus.attribute(self, choices: [Choice], draft: Draft) -> List<List<Place>> 
   groups.map(numbers => numbers.map(number => @numbering.places[number]))
 }
 
+// These are for claims.
+
+// How similar some tokens are to the passage at this place.
+spec fn Corpus.similarity(self, tokens: [Text], place: Place) -> F32 {
+  number = @numbering.places.find(place) else return 0.0
+  @index.similarity(tokens, number)
+}
+
+spec fn Corpus.is_too_similar(self, place: Place, other: Place) -> Bool {
+  other != place and meets(@similarity(tokens_at(@documents, place), other), @options.too_similar)
+}
+
 // Whether one of these choices puts the passage in the extract, as itself or as its context.
 spec fn brings(choices: [Choice], place: Place) -> Bool {
   choices.any(choice => choice.place == place or choice.context.has(place))
 }
 
-// No choice has a near-duplicate among the earlier choices, their context or its own.
+// No choice is too similar to an earlier choice, to that one's context or to its own.
 spec fn Corpus.avoids_repeats(self, choices: [Choice]) -> Bool {
   every turn, choice in choices {
-    every other in @near_duplicates(choice.place) { not brings(choices[..turn + 1], other) }
+    every other: Place {
+      if @is_too_similar(choice.place, other) { not brings(choices[..turn + 1], other) }
+    }
   }
 }

@@ -131,6 +131,13 @@ pub fn Draft.excerpts(self, documents: [Document]) -> List<Excerpt> {
   claim every i in 1..result.size { result[i - 1].place < result[i].place }
   claim every place: Place { @has(place) == result.any(excerpt => excerpt.place == place) }
   claim if @is_sound(documents) { result.sum(excerpt => excerpt.passage.length) == @length }
+  claim if @is_sound(documents) {
+    every excerpt in result {
+      every passage in excerpt.passage.depends_on {
+        @has(Place { document: excerpt.place.document, passage })
+      }
+    }
+  }
 
   places = @included.keys().sorted()
   places.map(place => Excerpt { place, passage: documents[place.document][place.passage] })

@@ -1,11 +1,8 @@
 // Numbers the passages from 0, through all the documents, so that lists can be indexed by passage.
-import ./passages { Document, Place, exists }
+import ./passages { Document, Place, exists, in_source_order }
 
 pub type Numbering { pub readonly places: List<Place>, first_numbers: List<Size> }
-  // Numbers follow source order.
-  claim every later in 0..@places.size {
-    every earlier in 0..later { @places[earlier] < @places[later] }
-  }
+  claim in_source_order(@places)
   // Converting a number to a place and back gives the same number.
   claim every number, place in @places {
     place.document < @first_numbers.size

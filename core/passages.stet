@@ -56,6 +56,19 @@ pub spec fn exists(documents: [Document], place: Place) -> Bool {
   place.document < documents.size and place.passage < documents[place.document].size
 }
 
+pub fn tokens_at(documents: [Document], place: Place) -> [Text] {
+  document = documents.get(place.document) else return []
+  passage = document.get(place.passage) else return []
+  passage.tokens
+}
+
+// Each place comes after all those before it in the list, so none is there twice.
+pub spec fn in_source_order(places: [Place]) -> Bool {
+  every later in 0..places.size {
+    every earlier in 0..later { places[earlier] < places[later] }
+  }
+}
+
 pub spec fn total_length(documents: [Document], places: [Place]) -> Int {
   places.sum(place => {
     if exists(documents, place) { documents[place.document][place.passage].length } else { 0 }

@@ -81,7 +81,8 @@ pub fn Index.links(self, tokens: [Text], threshold: F32) -> List<Link> {
 // How similar some tokens are to the indexed passage with this number. Claims take this as given,
 // since the arithmetic in `cosines` is only tested.
 pub spec fn Index.similarity(self, tokens: [Text], number: Int) -> F32 {
-  F32(@cosines(tokens).get(number) else 0.0)
+  if @cosines(tokens) returns cosines { return F32(cosines.get(number) else 0.0) }
+  0.0
 }
 
 // Passages with no token in common meet no threshold, even one of 0.
@@ -92,6 +93,7 @@ pub spec fn meets(similarity: F32, threshold: F32) -> Bool {
 // The links are to just the passages that are similar enough, in order, and say how similar each
 // is.
 pub spec fn Index.are_links(self, links: [Link], tokens: [Text], threshold: F32) -> Bool {
+  opaque
   (every j in 0..links.size {
     every i in 0..j { links[i].to < links[j].to }
   })
