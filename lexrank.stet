@@ -7,7 +7,7 @@ import ./core/centrality
 import ./core/coverage { Candidates, Coverage }
 import ./core/draft as drafts { Draft }
 import ./core/numbering as numberings { Numbering }
-import ./core/passages { exists, in_source_order, tokens_at }
+import ./core/passages { all_point_back, exists, in_source_order, needs, tokens_at }
 import ./core/similarity { Index, Link, meets }
 
 pub type Passage = passages.Passage
@@ -60,6 +60,7 @@ pub type Corpus {
   links: List<List<Link>>,
   ranks: List<F64>,
 }
+  claim all_point_back(@documents)
   claim every place: Place { @numbering.places.has(place) == exists(@documents, place) }
   claim @index.passage_count == @numbering.places.size and @links.size == @numbering.places.size
   claim every number, place in @numbering.places {
@@ -70,7 +71,7 @@ pub type Corpus {
 // number, and memory in proportion to the links.
 pub fn Corpus.new(take documents: List<Document>, options: Options = Options {}) -> Corpus
     fails BadDependency {
-  claim succeeds == (old documents).all(document => passages.points_back(document))
+  claim succeeds == all_point_back(old documents)
   claim if succeeds {
     result.documents == old documents and identical(result.options, options)
   }
@@ -152,6 +153,9 @@ pub fn Corpus.summarize(self, budget: Size, already_read: [List<Text>] = []) -> 
 
   claim @avoids_repeats(result.choices)
 
+  // Nothing comes in as context unless its choice depends on it.
+  claim @has_exact_context(result.choices)
+
   var draft = Draft(budget)
   choices = @choose(edit draft, @coverage_of(already_read))
   stands_for = @attribute(choices, draft)
@@ -179,12 +183,13 @@ fn Corpus.choose(self, edit draft: Draft, take start: Coverage) -> List<Choice> 
   proved require draft.is_sound(@documents) and every place: Place { not draft.has(place) }
   claim draft.budget == old draft.budget and draft.is_sound(@documents)
   claim every place: Place { draft.has(place) == brings(result, place) }
-  claim @avoids_repeats(result)
+  claim @avoids_repeats(result) and @has_exact_context(result)
 
   var coverage = start, candidates = Candidates(@numbering.places.size), choices = List<Choice>()
   while candidates.take_best(number => coverage.gain(@links[number], @ranks)) is some(best) {
     invariant every each: Place { draft.has(each) == brings(choices, each) }
     invariant @avoids_repeats(choices)
+    invariant @has_exact_context(choices)
 
     place = @numbering.places[best]
 
@@ -227,5 +232,18 @@ spec fn Corpus.avoids_repeats(self, choices: [Choice]) -> Bool {
     every other: Place {
       if @is_too_similar(choice.place, other) { not brings(choices[..turn + 1], other) }
     }
+  }
+}
+
+// Each choice is new to the extract. Its context is just the passages that it depends on, directly
+// or not, which weren't in by its turn.
+spec fn Corpus.has_exact_context(self, choices: [Choice]) -> Bool {
+  every turn, choice in choices {
+    not brings(choices[..turn], choice.place)
+      and in_source_order(choice.context)
+      and every other: Place {
+        choice.context.has(other)
+          == (needs(@documents, choice.place, other) and not brings(choices[..turn], other))
+      }
   }
 }

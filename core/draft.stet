@@ -1,6 +1,9 @@
 // An extract that's being put together. It keeps the rules on budget, dependencies, order and
 // repetition, whichever passages it's offered.
-import ./passages { Document, Passage, Place, dependencies, exists, total_length }
+import ./passages {
+  Document, Passage, Place, all_point_back, dependencies, exists, in_source_order, needs,
+  total_length,
+}
 
 // A passage of the extract, and where it came from.
 pub data Excerpt { place: Place, passage: Passage }
@@ -39,6 +42,15 @@ pub fn Draft.offer(
     }
   }
 
+  claim if result is some(context) { not (old self).has(place) and in_source_order(context) }
+  claim if (old self).is_sound(documents)
+      and all_point_back(documents)
+      and result is some(context) {
+    every each: Place {
+      context.has(each) == (needs(documents, place, each) and not (old self).has(each))
+    }
+  }
+
   claim if result is not none {
     every other in near_duplicates { not @has(other) }
   }
@@ -48,6 +60,18 @@ pub fn Draft.offer(
   if near_duplicates.any(other => needed.has(other)) { return none }
   @include(documents, needed.keys())
   prove every each: Place { @has(each) == ((old self).has(each) or needed.has(each)) }
+  prove if (old self).is_sound(documents) {
+    every each: Place {
+      if needs(documents, place, each) { @has(each) }
+    }
+  } by {
+    prove every each: Place {
+      if needs(documents, place, each) { @has(each) }
+    } by {
+      passages.has_all_needs(documents, @included.keys(), place, each)
+    }
+  }
+
   needed.keys().filter(each => each != place).sorted()
 }
 
@@ -88,6 +112,10 @@ fn Draft.needed_for(self, documents: [Document], place: Place) -> Set<Place>? {
     }
   }
 
+  claim if all_point_back(documents) and result is some(needed) {
+    every each in needed { each == place or needs(documents, place, each) }
+  }
+
   var needed = Set.of([place]), next = 0, room = @budget - @length
   while next < needed.size {
     invariant 0 <= next <= needed.size and needed.has(place) and (next == 0 or room >= 0)
@@ -97,7 +125,17 @@ fn Draft.needed_for(self, documents: [Document], place: Place) -> Set<Place>? {
       every other in dependencies(documents, each) { @has(other) or needed.has(other) }
     }
 
+    invariant if all_point_back(documents) {
+      every each in needed { each == place or needs(documents, place, each) }
+    }
+
     current = needed.key_at(next)
+    prove every other in dependencies(documents, current) {
+      if all_point_back(documents) { needs(documents, place, other) }
+    } by {
+      passages.needs_is_transitive(documents, place, current, other)
+    }
+
     length = documents[current.document][current.passage].length
     if length > room { return none }
     room -= length
@@ -112,7 +150,10 @@ fn Draft.needed_for(self, documents: [Document], place: Place) -> Set<Place>? {
 fn Draft.add_dependencies(self, documents: [Document], place: Place, edit needed: Set<Place>) {
   claim (old needed).keys().is_prefix_of(needed.keys())
   claim every each in old needed { needed.has(each) }
-  claim every each in needed { (old needed).has(each) or not @has(each) }
+  claim every each in needed {
+    (old needed).has(each) or (dependencies(documents, place).has(each) and not @has(each))
+  }
+
   claim every other in dependencies(documents, place) { @has(other) or needed.has(other) }
 
   for passage in documents[place.document][place.passage].depends_on {

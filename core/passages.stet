@@ -32,7 +32,7 @@ BadDependency is Shown {
 // Fails at the first dependency that doesn't point back, since no extract in source order could
 // put it ahead of the passage that needs it.
 pub fn check_dependencies(documents: [Document]) fails BadDependency {
-  claim succeeds == documents.all(document => points_back(document))
+  claim succeeds == all_point_back(documents)
 
   for document, passages in documents {
     for position, passage in passages {
@@ -50,6 +50,10 @@ pub spec fn points_back(document: [Passage]) -> Bool {
   every position, passage in document {
     every other in passage.depends_on { other < position }
   }
+}
+
+pub spec fn all_point_back(documents: [Document]) -> Bool {
+  documents.all(document => points_back(document))
 }
 
 pub spec fn exists(documents: [Document], place: Place) -> Bool {
@@ -80,4 +84,47 @@ pub spec fn dependencies(documents: [Document], place: Place) -> [Place] {
   if not exists(documents, place) { return [] }
   positions = documents[place.document][place.passage].depends_on
   positions.map(passage => Place { document: place.document, passage })
+}
+
+// Whether the passage at `place` depends on `other`, directly or through others.
+pub spec fn needs(documents: [Document], place: Place, other: Place) -> Bool {
+  decreases place.passage
+  claim if result {
+    other.document == place.document and other.passage < place.passage
+  }
+
+  any direct in dependencies(documents, place) {
+    direct.passage < place.passage and (direct == other or needs(documents, direct, other))
+  }
+}
+
+pub proof fn needs_is_transitive(documents: [Document], a: Place, b: Place, c: Place) {
+  decreases a.passage
+  claim if needs(documents, a, b) and needs(documents, b, c) { needs(documents, a, c) }
+
+  prove every direct in dependencies(documents, a) {
+    if direct.passage < a.passage and needs(documents, direct, b) and needs(documents, b, c) {
+      needs(documents, direct, c)
+    }
+  } by {
+    needs_is_transitive(documents, direct, b, c)
+  }
+}
+
+// A list that has its passages' direct dependencies has the indirect ones too.
+pub proof fn has_all_needs(documents: [Document], places: [Place], place: Place, other: Place) {
+  require every each in places {
+    every direct in dependencies(documents, each) { places.has(direct) }
+  }
+
+  decreases place.passage
+  claim if places.has(place) and needs(documents, place, other) { places.has(other) }
+
+  prove every direct in dependencies(documents, place) {
+    if direct.passage < place.passage and places.has(direct) and needs(documents, direct, other) {
+      places.has(other)
+    }
+  } by {
+    has_all_needs(documents, places, direct, other)
+  }
 }
