@@ -2,13 +2,15 @@
 
 pub module
 
+part proofs/lemmas
+
 import ./core/attribution
 import ./core/centrality
 import ./core/coverage { Candidates, Coverage }
 import ./core/draft as drafts { Draft }
 import ./core/numbering as numberings { Numbering }
 import ./core/passages { all_point_back, exists, in_source_order, needs, tokens_at }
-import ./core/similarity { Index, Link, meets }
+import ./core/similarity { Index, Link, is_row, meets }
 
 pub type Passage = passages.Passage
 pub type Document = passages.Document
@@ -156,6 +158,16 @@ pub fn Corpus.summarize(self, budget: Size, already_read: [List<Text>] = []) -> 
   // Nothing comes in as context unless its choice depends on it.
   claim @has_exact_context(result.choices)
 
+  // A passage outside the extract is under the choice that it's most strongly linked to, if any.
+  claim every turn, choice in result.choices {
+    every place: Place {
+      choice.stands_for.has(place)
+        == (not brings(result.choices, place) and @speaks_for(result.choices, turn, place))
+    }
+  }
+
+  claim every choice in result.choices { in_source_order(choice.stands_for) }
+
   var draft = Draft(budget)
   choices = @choose(edit draft, @coverage_of(already_read))
   stands_for = @attribute(choices, draft)
@@ -183,11 +195,13 @@ fn Corpus.choose(self, edit draft: Draft, take start: Coverage) -> List<Choice> 
   proved require draft.is_sound(@documents) and every place: Place { not draft.has(place) }
   claim draft.budget == old draft.budget and draft.is_sound(@documents)
   claim every place: Place { draft.has(place) == brings(result, place) }
+  claim every choice in result { @has(choice.place) }
   claim @avoids_repeats(result) and @has_exact_context(result)
 
   var coverage = start, candidates = Candidates(@numbering.places.size), choices = List<Choice>()
   while candidates.take_best(number => coverage.gain(@links[number], @ranks)) is some(best) {
     invariant every each: Place { draft.has(each) == brings(choices, each) }
+    invariant every choice in choices { @has(choice.place) }
     invariant @avoids_repeats(choices)
     invariant @has_exact_context(choices)
 
@@ -204,9 +218,31 @@ fn Corpus.choose(self, edit draft: Draft, take start: Coverage) -> List<Choice> 
 
 // Returns the passages that each choice stands for.
 fn Corpus.attribute(self, choices: [Choice], draft: Draft) -> List<List<Place>> {
-  links = choices.map(choice => @links[@numbering.number(choice.place)][..])
+  proved require every choice in choices { @has(choice.place) }
+  claim result.size == choices.size and every places in result { in_source_order(places) }
+  claim every turn, places in result {
+    every place: Place {
+      places.has(place) == (not draft.has(place) and @speaks_for(choices, turn, place))
+    }
+  }
+
+  links = choices.map(choice => @links_of(choice.place))
   groups = attribution.attribute(links, @numbering.places.map(place => draft.has(place)))
+  prove every turn, numbers in groups {
+    every number, place in @numbering.places {
+      numbers.has(number) == (not draft.has(place) and @speaks_for(choices, turn, place))
+    }
+  } by {
+    nearest_choice_speaks(self, choices, links, turn, number)
+  }
+
   groups.map(numbers => numbers.map(number => @numbering.places[number]))
+}
+
+fn Corpus.links_of(self, place: Place) -> [Link] {
+  claim if @has(place) { @are_links(result, tokens_at(@documents, place)) }
+
+  @links[@numbering.number(place)]
 }
 
 // These are for claims.
@@ -219,6 +255,28 @@ spec fn Corpus.similarity(self, tokens: [Text], place: Place) -> F32 {
 
 spec fn Corpus.is_too_similar(self, place: Place, other: Place) -> Bool {
   other != place and meets(@similarity(tokens_at(@documents, place), other), @options.too_similar)
+}
+
+// The same similarity if it makes a link, and otherwise 0.
+spec fn Corpus.strength(self, tokens: [Text], place: Place) -> F32 {
+  opaque
+
+  claim result >= 0.0
+  claim if result > 0.0 { @has(place) }
+
+  alike = @similarity(tokens, place)
+  if meets(alike, @options.linked) or meets(alike, @options.too_similar) { alike } else { 0.0 }
+}
+
+// The links are to just the passages that these tokens are linked to, each with its strength.
+spec fn Corpus.are_links(self, links: [Link], tokens: [Text]) -> Bool {
+  is_row(links, @numbering.places.size)
+    and (every link in links {
+      identical(link.strength, @strength(tokens, @numbering.places[link.to]))
+    })
+    and every number, place in @numbering.places {
+      if @strength(tokens, place) > 0.0 { links.any(link => link.to == number) }
+    }
 }
 
 // Whether one of these choices puts the passage in the extract, as itself or as its context.
@@ -245,5 +303,17 @@ spec fn Corpus.has_exact_context(self, choices: [Choice]) -> Bool {
         choice.context.has(other)
           == (needs(@documents, choice.place, other) and not brings(choices[..turn], other))
       }
+  }
+}
+
+// The choice of this turn is linked to the passage, more strongly than any earlier choice is, and
+// at least as strongly as any later one.
+spec fn Corpus.speaks_for(self, choices: [Choice], turn: Int, place: Place) -> Bool {
+  require 0 <= turn < choices.size
+
+  own = @strength(tokens_at(@documents, choices[turn].place), place)
+  own > 0.0 and every other_turn, other in choices {
+    rival = @strength(tokens_at(@documents, other.place), place)
+    if other_turn < turn { rival < own } else { rival <= own }
   }
 }

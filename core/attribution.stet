@@ -1,22 +1,100 @@
 // Decides which choice speaks for each passage that was left out.
-import ./similarity { Link }
+import ./similarity { Link, is_row }
 
 // Given each choice's links, returns the numbers of the passages that each one stands for, in
 // order. A passage that isn't included goes to the choice that it's most strongly linked to, or the
 // first of several. One that's linked to no choice goes to none.
 pub fn attribute(choices: [[Link]], is_included: [Bool]) -> List<List<Size>> {
-  var nearest = List<Nearest?>.filled(is_included.size, none)
-  for choice, links in choices {
-    for link in links {
-      if nearest[link.to] is some(rival) and rival.strength >= link.strength { continue }
-      nearest[link.to] = Nearest { choice, strength: link.strength }
+  proved require every links in choices { is_row(links, is_included.size) }
+  claim result.size == choices.size
+  claim every choice, numbers in result {
+    every number: Size {
+      numbers.has(number) == any link in choices[choice] {
+        link.to == number and not is_included[number] and is_nearest(choices, choice, link)
+      }
     }
   }
 
+  claim every numbers in result {
+    every j in 0..numbers.size {
+      every i in 0..j { numbers[i] < numbers[j] }
+    }
+  }
+
+  nearest = nearest_choices(choices, is_included.size)
   List.filled_by(choices.size, choice => {
     won = choices[choice].filter(link => nearest[link.to]?.choice == choice)
     won.map(link => Size(link.to)).filter(number => not is_included[number])
   })
 }
 
+// For each passage, the choice that it's most strongly linked to, or the first of several.
+fn nearest_choices(choices: [[Link]], passage_count: Size) -> List<Nearest?> {
+  proved require every links in choices { is_row(links, passage_count) }
+  claim result.size == passage_count
+  claim every choice, links in choices {
+    every link in links {
+      (result[link.to]?.choice == choice) == is_nearest(choices, choice, link)
+    }
+  }
+
+  var nearest = List<Nearest?>.filled(passage_count, none)
+  for choice, links in choices {
+    invariant nearest.size == passage_count
+    invariant every number, entry in nearest {
+      if entry is some(best) {
+        best.choice < choice and any link in choices[best.choice] {
+          link.to == number and link.strength == best.strength
+        }
+      }
+    }
+
+    invariant every earlier in 0..choice {
+      every link in choices[earlier] {
+        nearest[link.to] is some(best) and beats(best.choice, best.strength, earlier, link.strength)
+      }
+    }
+
+    for at, link in links {
+      invariant nearest.size == passage_count
+      invariant every number, entry in nearest {
+        if entry is some(best) {
+          best.choice <= choice and any each in choices[best.choice] {
+            each.to == number and each.strength == best.strength
+          }
+        }
+      }
+
+      invariant every earlier in 0..choice {
+        every each in choices[earlier] {
+          nearest[each.to] is some(best)
+            and beats(best.choice, best.strength, earlier, each.strength)
+        }
+      }
+
+      invariant every each in links[..at] {
+        nearest[each.to] is some(best) and beats(best.choice, best.strength, choice, each.strength)
+      }
+
+      if nearest[link.to] is some(rival) and rival.strength >= link.strength { continue }
+      nearest[link.to] = Nearest { choice, strength: link.strength }
+    }
+  }
+
+  nearest
+}
+
 data Nearest { choice: Size, strength: F32 }
+
+// No other choice has a stronger link to this link's passage, and no earlier one has one as strong.
+pub spec fn is_nearest(choices: [[Link]], choice: Int, link: Link) -> Bool {
+  every rival, links in choices {
+    every other in links {
+      if other.to == link.to { beats(choice, link.strength, rival, other.strength) }
+    }
+  }
+}
+
+pub spec fn beats(choice: Int, strength: F32, rival: Int, rival_strength: F32) -> Bool {
+  strength > rival_strength or (strength == rival_strength and choice <= rival)
+}

@@ -90,17 +90,21 @@ pub spec fn meets(similarity: F32, threshold: F32) -> Bool {
   similarity >= threshold and similarity > 0.0
 }
 
+// The links are to passages that exist, in order, and each has some strength.
+pub spec fn is_row(links: [Link], passage_count: Int) -> Bool {
+  (every link in links { link.to < passage_count and link.strength > 0.0 })
+    and every j in 0..links.size {
+      every i in 0..j { links[i].to < links[j].to }
+    }
+}
+
 // The links are to just the passages that are similar enough, in order, and say how similar each
 // is.
 pub spec fn Index.are_links(self, links: [Link], tokens: [Text], threshold: F32) -> Bool {
   opaque
-  (every j in 0..links.size {
-    every i in 0..j { links[i].to < links[j].to }
-  })
+  is_row(links, @passage_count)
     and (every link in links {
-      link.to < @passage_count
-        and identical(link.strength, @similarity(tokens, link.to))
-        and meets(link.strength, threshold)
+      identical(link.strength, @similarity(tokens, link.to)) and meets(link.strength, threshold)
     })
     and every number in 0..@passage_count {
       if meets(@similarity(tokens, number), threshold) { links.any(link => link.to == number) }
