@@ -24,6 +24,19 @@ pub spec fn Draft.is_sound(self, documents: [Document]) -> Bool {
     }
 }
 
+// Any list that has this draft's passages, and this one with all that it depends on, is too long.
+pub spec fn Draft.lacks_room_for(self, documents: [Document], place: Place) -> Bool {
+  every larger: List<Place> {
+    if @grows_into(documents, place, larger) { total_length(documents, larger) > @budget }
+  }
+}
+
+pub spec fn Draft.grows_into(self, documents: [Document], place: Place, larger: [Place]) -> Bool {
+  every each: Place {
+    if @has(each) or each == place or needs(documents, place, each) { larger.has(each) }
+  }
+}
+
 // Includes a passage with all that it depends on, and returns the dependencies that weren't
 // already in, in source order. It changes nothing and returns none if the passage is already in, if
 // they don't all fit, or if one of its near-duplicates is in or would come in with it.
@@ -53,6 +66,15 @@ pub fn Draft.offer(
 
   claim if result is not none {
     every other in near_duplicates { not @has(other) }
+  }
+
+  // It's only refused for one of those three reasons.
+  claim if (old self).is_sound(documents) and all_point_back(documents) and result is none {
+    @has(place)
+      or @lacks_room_for(documents, place)
+      or near_duplicates.any(
+        other => @has(other) or other == place or needs(documents, place, other)
+      )
   }
 
   if @has(place) or near_duplicates.any(other => @has(other)) { return none }
@@ -116,6 +138,13 @@ fn Draft.needed_for(self, documents: [Document], place: Place) -> Set<Place>? {
     every each in needed { each == place or needs(documents, place, each) }
   }
 
+  claim if @is_sound(documents)
+      and all_point_back(documents)
+      and not @has(place)
+      and result is none {
+    @lacks_room_for(documents, place)
+  }
+
   var needed = Set.of([place]), next = 0, room = @budget - @length
   while next < needed.size {
     invariant 0 <= next <= needed.size and needed.has(place) and (next == 0 or room >= 0)
@@ -137,7 +166,19 @@ fn Draft.needed_for(self, documents: [Document], place: Place) -> Set<Place>? {
     }
 
     length = documents[current.document][current.passage].length
-    if length > room { return none }
+    if length > room {
+      spec counted = @included.keys() + needed.keys()[..next + 1]
+      prove every larger: List<Place> {
+        if all_point_back(documents) and not @has(place) and @grows_into(documents, place, larger) {
+          total_length(documents, counted) <= total_length(documents, larger)
+        }
+      } by {
+        passages.part_is_no_longer(documents, counted, larger)
+      }
+
+      return none
+    }
+
     room -= length
     @add_dependencies(documents, current, edit needed)
     next += 1

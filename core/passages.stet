@@ -128,3 +128,18 @@ pub proof fn has_all_needs(documents: [Document], places: [Place], place: Place,
     has_all_needs(documents, places, direct, other)
   }
 }
+
+// Some different passages are no longer than any list that has them all.
+pub proof fn part_is_no_longer(documents: [Document], few: [Place], all: [Place]) {
+  require every j in 0..few.size {
+    every i in 0..j { few[i] != few[j] }
+  }
+
+  require every place in few { all.has(place) }
+  decreases few.size
+  claim total_length(documents, few) <= total_length(documents, all)
+
+  if few.last() is some(last) and all.find(last) is some(at) {
+    part_is_no_longer(documents, few[..few.size - 1], all.without(at))
+  }
+}
