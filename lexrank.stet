@@ -9,7 +9,7 @@ import ./core/centrality
 import ./core/coverage { Candidates, Coverage }
 import ./core/draft as drafts { Draft }
 import ./core/numbering as numberings { Numbering }
-import ./core/passages { all_point_back, exists, in_source_order, needs, tokens_at }
+import ./core/passages { all_point_back, exists, in_source_order, needs, tokens_at, total_length }
 import ./core/similarity { Index, Link, is_row, meets }
 
 pub type Passage = passages.Passage
@@ -64,7 +64,7 @@ pub type Corpus {
 }
   claim all_point_back(@documents)
   claim every place: Place { @numbering.places.has(place) == exists(@documents, place) }
-  claim @index.passage_count == @numbering.places.size and @links.size == @numbering.places.size
+  claim @index.passage_count == @links.size == @ranks.size == @numbering.places.size
   claim every number, place in @numbering.places {
     @index.are_links(@links[number], tokens_at(@documents, place), @options.link_threshold())
   }
@@ -158,6 +158,15 @@ pub fn Corpus.summarize(self, budget: Size, already_read: [List<Text>] = []) -> 
   // Nothing comes in as context unless its choice depends on it.
   claim @has_exact_context(result.choices)
 
+  // Each choice adds something, and the extract only stops when no other passage could be chosen.
+  claim @all_add_something(already_read, result.choices)
+  claim every place: Place {
+    if @has(place) {
+      brings(result.choices, place)
+        or not @could_choose(budget, already_read, result.choices, place)
+    }
+  }
+
   // A passage outside the extract is under the choice that it's most strongly linked to, if any.
   claim every turn, choice in result.choices {
     every place: Place {
@@ -169,51 +178,106 @@ pub fn Corpus.summarize(self, budget: Size, already_read: [List<Text>] = []) -> 
   claim every choice in result.choices { in_source_order(choice.stands_for) }
 
   var draft = Draft(budget)
-  choices = @choose(edit draft, @coverage_of(already_read))
+  choices = @choose(edit draft, already_read)
   stands_for = @attribute(choices, draft)
-  Extract {
-    excerpts: draft.excerpts(@documents),
-    choices: List.filled_by(choices.size, turn => Choice {
-      ..choices[turn],
-      stands_for: stands_for[turn],
-    }),
-    length: draft.length,
+  attributed =
+    List.filled_by(choices.size, turn => Choice { ..choices[turn], stands_for: stands_for[turn] })
+  prove every turn in 0..=choices.size {
+    every place: Place {
+      brings(attributed[..turn], place) == brings(choices[..turn], place)
+    }
   }
+
+  prove every turn, choice in attributed {
+    @adds_something(already_read, attributed[..turn], choice.place)
+  } by {
+    adds_the_same(self, already_read, choices[..turn], attributed[..turn], choice.place)
+  }
+
+  prove every place in @numbering.places {
+    brings(attributed, place) or not @could_choose(budget, already_read, attributed, place)
+  } by {
+    adds_the_same(self, already_read, choices, attributed, place)
+    settled_is_not_chosen(self, draft, already_read, attributed, place)
+  }
+
+  Extract { excerpts: draft.excerpts(@documents), choices: attributed, length: draft.length }
 }
 
 fn Corpus.coverage_of(self, already_read: [List<Text>]) -> Coverage {
+  claim @is_coverage_of(result, already_read, [])
+
   var coverage = Coverage(@numbering.places.size)
-  for tokens in already_read {
-    coverage.add(@index.links(tokens, @options.link_threshold()))
+  for at, tokens in already_read {
+    invariant @is_coverage_of(coverage, already_read[..at], [])
+
+    links = @index.links(tokens, @options.link_threshold())
+    prove @are_links(links, tokens)
+    coverage.add(links)
   }
 
   coverage
 }
 
 // Fills an empty draft, and returns the choices that it took.
-fn Corpus.choose(self, edit draft: Draft, take start: Coverage) -> List<Choice> {
+fn Corpus.choose(self, edit draft: Draft, already_read: [List<Text>]) -> List<Choice> {
   proved require draft.is_sound(@documents) and every place: Place { not draft.has(place) }
   claim draft.budget == old draft.budget and draft.is_sound(@documents)
   claim every place: Place { draft.has(place) == brings(result, place) }
   claim every choice in result { @has(choice.place) }
   claim @avoids_repeats(result) and @has_exact_context(result)
+  claim @all_add_something(already_read, result)
+  claim every place in @numbering.places { @is_settled(draft, already_read, result, place) }
 
-  var coverage = start, candidates = Candidates(@numbering.places.size), choices = List<Choice>()
-  while candidates.take_best(number => coverage.gain(@links[number], @ranks)) is some(best) {
+  var coverage = @coverage_of(already_read), choices = List<Choice>()
+  var candidates = Candidates(@numbering.places.size)
+  while candidates.take_best(coverage, @links, @ranks) is some(best) {
     invariant every each: Place { draft.has(each) == brings(choices, each) }
     invariant every choice in choices { @has(choice.place) }
     invariant @avoids_repeats(choices)
     invariant @has_exact_context(choices)
+    invariant @is_coverage_of(coverage, already_read, choices)
+    invariant every number: Size {
+      if candidates.has(number) { number < @numbering.places.size }
+    }
+
+    invariant @all_add_something(already_read, choices)
+    invariant every number, each in @numbering.places {
+      candidates.has(number) or @is_settled(draft, already_read, choices, each)
+    }
 
     place = @numbering.places[best]
+    spec was = draft
 
     // A passage that's refused now would be refused later too, since the draft only grows.
     context = draft.offer(@documents, place, @near_duplicates(place)) else continue
-    for added in context + [place] { coverage.add(@links[@numbering.number(added)]) }
+    spec before = coverage
+    @cover(edit coverage, context + [place])
+    proof covers_one_more(self, before, coverage, already_read, choices, Choice { place, context })
+    prove every each in @numbering.places {
+      if @is_settled(was, already_read, choices, each) {
+        @is_settled(draft, already_read, choices + [Choice { place, context }], each)
+      }
+    } by {
+      stays_settled(self, was, draft, already_read, choices, Choice { place, context }, each)
+    }
+
     choices.push(Choice { place, context })
   }
 
   choices
+}
+
+// Records that the reader will see these passages.
+fn Corpus.cover(self, edit coverage: Coverage, places: [Place]) {
+  proved require coverage.levels.size == @numbering.places.size and places.all(place => @has(place))
+  claim @is_raised_by(old coverage, coverage, places)
+
+  for at, place in places {
+    invariant @is_raised_by(old coverage, coverage, places[..at])
+
+    coverage.add(@links_of(place))
+  }
 }
 
 // Returns the passages that each choice stands for.
@@ -316,4 +380,55 @@ spec fn Corpus.speaks_for(self, choices: [Choice], turn: Int, place: Place) -> B
     rival = @strength(tokens_at(@documents, other.place), place)
     if other_turn < turn { rival < own } else { rival <= own }
   }
+}
+
+// Whether something that was read or brought in is linked to the passage at least this strongly.
+// Any passage counts as covered up to 0.1.
+spec fn Corpus.is_covered(
+  self,
+  already_read: [List<Text>],
+  choices: [Choice],
+  place: Place,
+  level: F32,
+) -> Bool {
+  level <= 0.1
+    or already_read.any(tokens => level <= @strength(tokens, place))
+    or any other: Place {
+      brings(choices, other) and level <= @strength(tokens_at(@documents, other), place)
+    }
+}
+
+// Some passage is more strongly linked to this one than to anything that was read or brought in.
+spec fn Corpus.adds_something(
+  self,
+  already_read: [List<Text>],
+  choices: [Choice],
+  place: Place,
+) -> Bool {
+  opaque
+  any other in @numbering.places {
+    not @is_covered(already_read, choices, other, @strength(tokens_at(@documents, place), other))
+  }
+}
+
+spec fn Corpus.all_add_something(self, already_read: [List<Text>], choices: [Choice]) -> Bool {
+  every turn, choice in choices { @adds_something(already_read, choices[..turn], choice.place) }
+}
+
+// With this passage and all that it depends on, the extract would be within the budget and have
+// nothing that's too similar to it. And the passage would add something.
+spec fn Corpus.could_choose(
+  self,
+  budget: Size,
+  already_read: [List<Text>],
+  choices: [Choice],
+  place: Place,
+) -> Bool {
+  larger = @numbering.places.filter(each => {
+    brings(choices, each) or each == place or needs(@documents, place, each)
+  })
+
+  total_length(@documents, larger) <= budget
+    and not larger.any(other => @is_too_similar(place, other))
+    and @adds_something(already_read, choices, place)
 }

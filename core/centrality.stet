@@ -19,6 +19,8 @@ const max_steps = 150
 // A passage doesn't vote for itself. If it did, one that resembles nothing would keep all its rank,
 // and be as central as the average passage of the main story.
 pub fn ranks(links: [List<Link>]) -> List<F64> {
+  claim result.size == links.size
+
   count = links.size
   ones = List.filled(count, 1.0)
   degrees = List.filled_by(count, number => weighted_sum(links[number], ones, number))

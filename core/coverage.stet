@@ -6,14 +6,15 @@
 //
 // Rank alone won't do as a score. Every group of linked passages keeps rank in proportion to its
 // size, so a sentence that fifty reports repeat ranks no higher than one that two do.
-import ./similarity { Link }
+import ./similarity { Link, is_row }
 
 // Unrelated passages are often about this similar, through one word in common. Every passage starts
 // out covered this far, or hundreds of such accidents would outweigh a story that every report
 // tells.
 const chance_similarity: F32 = 0.1
 
-pub type Coverage { levels: List<F32> }
+pub type Coverage { pub readonly levels: List<F32> }
+  claim every level in @levels { level >= chance_similarity }
 
 pub fn Coverage.new(passage_count: Size) -> Coverage {
   Coverage { levels: List.filled(passage_count, chance_similarity) }
@@ -21,12 +22,40 @@ pub fn Coverage.new(passage_count: Size) -> Coverage {
 
 // Records that the reader has seen a passage with these links.
 pub fn Coverage.add(edit self, links: [Link]) {
-  for link in links { @levels[link.to] = max(@levels[link.to], link.strength) }
+  proved require is_row(links, @levels.size)
+  claim @levels.size == old @levels.size and @covers(links)
+  claim every number, level in @levels {
+    level == (old @levels)[number]
+      or (level > (old @levels)[number]
+        and links.any(link => link.to == number and link.strength == level))
+  }
+
+  for at, link in links {
+    invariant @levels.size == old @levels.size
+      and every each in links[..at] { each.strength <= @levels[each.to] }
+    invariant every number, level in @levels {
+      level == (old @levels)[number]
+        or (level > (old @levels)[number]
+          and links.any(each => each.to == number and each.strength == level))
+    }
+
+    @levels[link.to] = max(@levels[link.to], link.strength)
+  }
 }
 
-// The gain of a passage with these links, which can only fall as more is seen. It's rounded to an
-// F32 so that equal gains tie, whatever order their parts were added in.
-pub fn Coverage.gain(self, links: [Link], ranks: [F64]) -> F32 {
+// Each passage that these links lead to is already covered at least as far as they'd cover it.
+pub spec fn Coverage.covers(self, links: [Link]) -> Bool {
+  every link in links { link.to < @levels.size and link.strength <= @levels[link.to] }
+}
+
+// The gain of a passage with these links, or none if it would cover nothing further. A gain can
+// only fall as more is seen. It's rounded to an F32 so that equal gains tie, whatever order their
+// parts were added in.
+fn Coverage.gain(self, links: [Link], ranks: [F64]) -> F32? {
+  claim (result is none) == @covers(links)
+
+  if links.all(link => link.strength <= @levels[link.to]) { return none }
+
   var gain = 0.0
   for link in links {
     gain += ranks[link.to] * max(F64(link.strength) - F64(@levels[link.to]), 0.0)
@@ -42,16 +71,44 @@ pub type Candidates { heap: Heap<Candidate> }
 data Candidate { number: Size, gain: F32 }
 
 pub fn Candidates.new(passage_count: Size) -> Candidates {
+  claim every number: Size { result.has(number) == (number < passage_count) }
+
   unscored = List.filled_by(passage_count, number => Candidate { number, gain: F32.infinity() })
   Candidates { heap: Heap.of(unscored, is_better) }
 }
 
+pub spec fn Candidates.has(self, number: Int) -> Bool {
+  @heap.items().any(candidate => candidate.number == number)
+}
+
 // Removes the passage with the highest gain, or the first of several, and returns its number.
 // Returns none when no passage would add anything.
-pub fn Candidates.take_best(edit self, gain_of: fn(Size) -> F32) -> Size? {
+pub fn Candidates.take_best(
+  edit self,
+  coverage: Coverage,
+  links: [List<Link>],
+  ranks: [F64],
+) -> Size? {
+  claim if result is some(best) { (old self).has(best) and not coverage.covers(links[best]) }
+  claim every number: Size {
+    if @has(number) { (old self).has(number) and result is not none }
+  }
+
+  // No other passage is dropped while it would add something.
+  claim every number, row in links {
+    if (old self).has(number) { @has(number) or result == number or coverage.covers(row) }
+  }
+
   while @heap.pop(is_better) is some(top) {
-    gain = gain_of(top.number)
-    if gain == 0.0 { continue }
+    invariant every number: Size {
+      if @has(number) { (old self).has(number) }
+    }
+
+    invariant every number, row in links {
+      if (old self).has(number) { @has(number) or coverage.covers(row) }
+    }
+
+    gain = coverage.gain(links[top.number], ranks) else continue
     if gain == top.gain { return top.number }
     @heap.push(Candidate { number: top.number, gain }, is_better)
   }
