@@ -160,12 +160,7 @@ pub fn Corpus.summarize(self, budget: Size, already_read: [List<Text>] = []) -> 
 
   // Each choice adds something, and the extract only stops when no other passage could be chosen.
   claim @all_add_something(already_read, result.choices)
-  claim every place: Place {
-    if @has(place) {
-      brings(result.choices, place)
-        or not @could_choose(budget, already_read, result.choices, place)
-    }
-  }
+  claim @is_complete(budget, already_read, result.choices)
 
   // A passage outside the extract is under the choice that it's most strongly linked to, if any.
   claim every turn, choice in result.choices {
@@ -177,30 +172,33 @@ pub fn Corpus.summarize(self, budget: Size, already_read: [List<Text>] = []) -> 
 
   claim every choice in result.choices { in_source_order(choice.stands_for) }
 
+  // The rest are harms that must never happen, whatever the rules above say.
+
+  // No choice is a passage with no tokens, or repeats word for word what the reader has seen.
+  claim every turn, choice in result.choices {
+    @is_new(already_read, result.choices[..turn], choice.place)
+  }
+
+  // A reader who has read nothing gets something, as long as some passage fits by itself.
+  claim every place: Place {
+    if already_read.is_empty() and @fits_alone(budget, place) { not result.choices.is_empty() }
+  }
+
+  // No passage is counted under two choices, or under one when it's in the extract.
+  claim every turn, choice in result.choices {
+    every place in choice.stands_for {
+      not result.excerpts.any(excerpt => excerpt.place == place)
+        and result.choices[..turn].all(earlier => not earlier.stands_for.has(place))
+    }
+  }
+
   var draft = Draft(budget)
   choices = @choose(edit draft, already_read)
   stands_for = @attribute(choices, draft)
   attributed =
     List.filled_by(choices.size, turn => Choice { ..choices[turn], stands_for: stands_for[turn] })
-  prove every turn in 0..=choices.size {
-    every place: Place {
-      brings(attributed[..turn], place) == brings(choices[..turn], place)
-    }
-  }
-
-  prove every turn, choice in attributed {
-    @adds_something(already_read, attributed[..turn], choice.place)
-  } by {
-    adds_the_same(self, already_read, choices[..turn], attributed[..turn], choice.place)
-  }
-
-  prove every place in @numbering.places {
-    brings(attributed, place) or not @could_choose(budget, already_read, attributed, place)
-  } by {
-    adds_the_same(self, already_read, choices, attributed, place)
-    settled_is_not_chosen(self, draft, already_read, attributed, place)
-  }
-
+  proof leaves_nothing_out(self, draft, already_read, choices, attributed)
+  proof does_no_harm(self, budget, already_read, attributed)
   Extract { excerpts: draft.excerpts(@documents), choices: attributed, length: draft.length }
 }
 
@@ -415,6 +413,20 @@ spec fn Corpus.all_add_something(self, already_read: [List<Text>], choices: [Cho
   every turn, choice in choices { @adds_something(already_read, choices[..turn], choice.place) }
 }
 
+// No passage outside the extract could be chosen next.
+spec fn Corpus.is_complete(
+  self,
+  budget: Size,
+  already_read: [List<Text>],
+  choices: [Choice],
+) -> Bool {
+  every place: Place {
+    if @has(place) and not brings(choices, place) {
+      not @could_choose(budget, already_read, choices, place)
+    }
+  }
+}
+
 // With this passage and all that it depends on, the extract would be within the budget and have
 // nothing that's too similar to it. And the passage would add something.
 spec fn Corpus.could_choose(
@@ -431,4 +443,22 @@ spec fn Corpus.could_choose(
   total_length(@documents, larger) <= budget
     and not larger.any(other => @is_too_similar(place, other))
     and @adds_something(already_read, choices, place)
+}
+
+// The passage has tokens, and they aren't just those of one that was read or brought in.
+spec fn Corpus.is_new(self, already_read: [List<Text>], choices: [Choice], place: Place) -> Bool {
+  tokens = tokens_at(@documents, place)
+  not tokens.is_empty() and already_read.all(seen => seen != tokens) and every other: Place {
+    if brings(choices, other) { tokens_at(@documents, other) != tokens }
+  }
+}
+
+// The passage depends on nothing, and is within the budget. It's also fully like itself, which is
+// true of any passage that has tokens, though that's only tested.
+spec fn Corpus.fits_alone(self, budget: Size, place: Place) -> Bool {
+  if not exists(@documents, place) { return false }
+  passage = @documents[place.document][place.passage]
+  passage.depends_on.is_empty()
+    and passage.length <= budget
+    and @similarity(passage.tokens, place) == 1.0
 }

@@ -81,6 +81,9 @@ pub fn Index.links(self, tokens: [Text], threshold: F32) -> List<Link> {
 // How similar some tokens are to the indexed passage with this number. Claims take this as given,
 // since the arithmetic in `cosines` is only tested.
 pub spec fn Index.similarity(self, tokens: [Text], number: Int) -> F32 {
+  claim if tokens.is_empty() { result == 0.0 }
+
+  // A type's claim can only call code that may panic by asking whether it returns.
   if @cosines(tokens) returns cosines { return F32(cosines.get(number) else 0.0) }
   0.0
 }
@@ -113,6 +116,7 @@ pub spec fn Index.are_links(self, links: [Link], tokens: [Text], threshold: F32)
 
 fn Index.cosines(self, tokens: [Text]) -> List<F64> {
   claim result.size == @passage_count
+  claim if tokens.is_empty() { result.all(cosine => cosine == 0.0) }
 
   var cosines = List.filled(@passage_count, 0.0)
   for (term, weight) in @unit_vector(tokens) {

@@ -169,3 +169,102 @@ proof fn settled_is_not_chosen(
     total_length(corpus.documents, larger) > draft.budget
   }
 }
+
+proof fn what_adds_is_new(
+  corpus: Corpus,
+  already_read: [List<Text>],
+  choices: [Choice],
+  place: Place,
+) {
+  claim if corpus.adds_something(already_read, choices, place) {
+    corpus.is_new(already_read, choices, place)
+  }
+}
+
+proof fn could_open_with(
+  corpus: Corpus,
+  budget: Size,
+  already_read: [List<Text>],
+  choices: [Choice],
+  place: Place,
+) {
+  require already_read.is_empty(), choices.is_empty(), corpus.fits_alone(budget, place)
+  claim corpus.could_choose(budget, already_read, choices, place)
+
+  larger = corpus.numbering.places.filter(each => {
+    brings(choices, each) or each == place or needs(corpus.documents, place, each)
+  })
+
+  prove every each in larger { each == place }
+  passages.part_is_no_longer(corpus.documents, larger, [place])
+  prove corpus.strength(tokens_at(corpus.documents, place), place) == 1.0
+  prove not corpus.is_covered(
+    already_read,
+    choices,
+    place,
+    corpus.strength(tokens_at(corpus.documents, place), place),
+  )
+}
+
+// What `choose` claims is still true once its choices say what they stand for.
+proof fn leaves_nothing_out(
+  corpus: Corpus,
+  draft: Draft,
+  already_read: [List<Text>],
+  bare: [Choice],
+  attributed: [Choice],
+) {
+  require bare.size == attributed.size
+  require every turn, choice in bare {
+    choice.place == attributed[turn].place and choice.context == attributed[turn].context
+  }
+
+  require every place: Place { draft.has(place) == brings(bare, place) }
+  require every place: Place {
+    if draft.has(place) { corpus.has(place) }
+  }
+
+  require corpus.all_add_something(already_read, bare)
+  require every place in corpus.numbering.places {
+    corpus.is_settled(draft, already_read, bare, place)
+  }
+
+  claim corpus.all_add_something(already_read, attributed)
+  claim corpus.is_complete(draft.budget, already_read, attributed)
+
+  prove every turn in 0..=bare.size {
+    every place: Place {
+      brings(attributed[..turn], place) == brings(bare[..turn], place)
+    }
+  }
+
+  prove every turn, choice in attributed {
+    corpus.adds_something(already_read, attributed[..turn], choice.place)
+  } by {
+    adds_the_same(corpus, already_read, bare[..turn], attributed[..turn], choice.place)
+  }
+
+  prove every place in corpus.numbering.places {
+    brings(attributed, place)
+      or not corpus.could_choose(draft.budget, already_read, attributed, place)
+  } by {
+    adds_the_same(corpus, already_read, bare, attributed, place)
+    settled_is_not_chosen(corpus, draft, already_read, attributed, place)
+  }
+}
+
+proof fn does_no_harm(corpus: Corpus, budget: Size, already_read: [List<Text>], choices: [Choice]) {
+  require corpus.all_add_something(already_read, choices),
+    corpus.is_complete(budget, already_read, choices)
+  claim every turn, choice in choices {
+    corpus.is_new(already_read, choices[..turn], choice.place)
+  } by {
+    what_adds_is_new(corpus, already_read, choices[..turn], choice.place)
+  }
+
+  claim every place: Place {
+    if already_read.is_empty() and corpus.fits_alone(budget, place) { not choices.is_empty() }
+  } by {
+    could_open_with(corpus, budget, already_read, choices, place)
+  }
+}
