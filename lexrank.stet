@@ -5,12 +5,12 @@ pub module
 part proofs/lemmas
 
 import ./core/attribution
-import ./core/centrality
-import ./core/coverage { Candidates, Coverage }
+import ./core/centrality { Rank }
+import ./core/coverage as coverages { Candidates, Coverage, scores_only_fall }
 import ./core/draft as drafts { Draft }
 import ./core/numbering as numberings { Numbering }
 import ./core/passages { all_point_back, exists, in_source_order, needs, tokens_at, total_length }
-import ./core/similarity { Index, Link, is_row, meets }
+import ./core/similarity { Index, Link, beats, is_row, meets }
 
 pub type Passage = passages.Passage
 pub type Document = passages.Document
@@ -60,7 +60,7 @@ pub type Corpus {
   index: Index,
   // For each passage's number.
   links: List<List<Link>>,
-  ranks: List<F64>,
+  ranks: List<Rank>,
 }
   claim all_point_back(@documents)
   claim every place: Place { @numbering.places.has(place) == exists(@documents, place) }
@@ -158,8 +158,10 @@ pub fn Corpus.summarize(self, budget: Size, already_read: [List<Text>] = []) -> 
   // Nothing comes in as context unless its choice depends on it.
   claim @has_exact_context(result.choices)
 
-  // Each choice adds something, and the extract only stops when no other passage could be chosen.
+  // Each choice adds something, and scores best of those that could be chosen at its turn. The
+  // extract only stops when no other passage could be chosen.
   claim @all_add_something(already_read, result.choices)
+  claim @all_are_best(budget, already_read, result.choices)
   claim @is_complete(budget, already_read, result.choices)
 
   // A passage outside the extract is under the choice that it's most strongly linked to, if any.
@@ -225,6 +227,7 @@ fn Corpus.choose(self, edit draft: Draft, already_read: [List<Text>]) -> List<Ch
   claim every choice in result { @has(choice.place) }
   claim @avoids_repeats(result) and @has_exact_context(result)
   claim @all_add_something(already_read, result)
+  claim @all_are_best(draft.budget, already_read, result)
   claim every place in @numbering.places { @is_settled(draft, already_read, result, place) }
 
   var coverage = @coverage_of(already_read), choices = List<Choice>()
@@ -240,17 +243,29 @@ fn Corpus.choose(self, edit draft: Draft, already_read: [List<Text>]) -> List<Ch
     }
 
     invariant @all_add_something(already_read, choices)
+    invariant @all_are_best(draft.budget, already_read, choices)
+    invariant every number, row in @links {
+      candidates.is_at_least(number, coverage.score(row, @ranks))
+    }
+
     invariant every number, each in @numbering.places {
       candidates.has(number) or @is_settled(draft, already_read, choices, each)
     }
 
     place = @numbering.places[best]
     spec was = draft
+    prove @is_best(draft.budget, already_read, choices, place) by {
+      beats_the_rest(self, draft, coverage, already_read, choices, best)
+    }
 
     // A passage that's refused now would be refused later too, since the draft only grows.
     context = draft.offer(@documents, place, @near_duplicates(place)) else continue
     spec before = coverage
     @cover(edit coverage, context + [place])
+    prove every row in @links { coverage.score(row, @ranks) <= before.score(row, @ranks) } by {
+      scores_only_fall(before, coverage, row, @ranks)
+    }
+
     proof covers_one_more(self, before, coverage, already_read, choices, Choice { place, context })
     prove every each in @numbering.places {
       if @is_settled(was, already_read, choices, each) {
@@ -396,6 +411,23 @@ spec fn Corpus.is_covered(
     }
 }
 
+// Each passage's level is its strongest link to anything that was read or brought in, or else 0.1.
+spec fn Corpus.is_coverage_of(
+  self,
+  coverage: Coverage,
+  already_read: [List<Text>],
+  choices: [Choice],
+) -> Bool {
+  coverage.levels.size == @numbering.places.size and every number, place in @numbering.places {
+    level = coverage.levels[number]
+    @is_covered(already_read, choices, place, level)
+      and already_read.all(tokens => @strength(tokens, place) <= level)
+      and every other: Place {
+        if brings(choices, other) { @strength(tokens_at(@documents, other), place) <= level }
+      }
+  }
+}
+
 // Some passage is more strongly linked to this one than to anything that was read or brought in.
 spec fn Corpus.adds_something(
   self,
@@ -411,6 +443,54 @@ spec fn Corpus.adds_something(
 
 spec fn Corpus.all_add_something(self, already_read: [List<Text>], choices: [Choice]) -> Bool {
   every turn, choice in choices { @adds_something(already_read, choices[..turn], choice.place) }
+}
+
+spec fn Corpus.all_are_best(
+  self,
+  budget: Size,
+  already_read: [List<Text>],
+  choices: [Choice],
+) -> Bool {
+  every turn, choice in choices {
+    @is_best(budget, already_read, choices[..turn], choice.place)
+  }
+}
+
+// No passage that could be chosen next scores higher than this one, and no earlier one ties with
+// it.
+spec fn Corpus.is_best(
+  self,
+  budget: Size,
+  already_read: [List<Text>],
+  choices: [Choice],
+  place: Place,
+) -> Bool {
+  opaque
+  own = @numbering.places.find(place) else return false
+  any coverage: Coverage {
+    @is_coverage_of(coverage, already_read, choices)
+      and @wins(coverage, budget, already_read, choices, own)
+  }
+}
+
+spec fn Corpus.wins(
+  self,
+  coverage: Coverage,
+  budget: Size,
+  already_read: [List<Text>],
+  choices: [Choice],
+  own: Int,
+) -> Bool {
+  0 <= own < @links.size and every number, rival in @numbering.places {
+    if not brings(choices, rival) and @could_choose(budget, already_read, choices, rival) {
+      beats(
+        own,
+        coverage.score(@links[own], @ranks),
+        number,
+        coverage.score(@links[number], @ranks),
+      )
+    }
+  }
 }
 
 // No passage outside the extract could be chosen next.

@@ -5,6 +5,8 @@
 // time that this reader spends on it.
 import ./similarity { Link }
 
+pub type Rank = F64 where 0.0 <= it <= 1.0
+
 // How often the reader follows a link and doesn't jump, as in the LexRank paper.
 const damping = 0.85
 
@@ -18,7 +20,7 @@ const max_steps = 150
 //
 // A passage doesn't vote for itself. If it did, one that resembles nothing would keep all its rank,
 // and be as central as the average passage of the main story.
-pub fn ranks(links: [List<Link>]) -> List<F64> {
+pub fn ranks(links: [List<Link>]) -> List<Rank> {
   claim result.size == links.size
 
   count = links.size
@@ -34,7 +36,7 @@ pub fn ranks(links: [List<Link>]) -> List<F64> {
     if moved < tolerance { break }
   }
 
-  current
+  List.filled_by(count, number => Rank(current[number]))
 }
 
 // Moves the reader once. From a passage with no neighbors, the reader always jumps.

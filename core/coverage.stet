@@ -6,7 +6,10 @@
 //
 // Rank alone won't do as a score. Every group of linked passages keeps rank in proportion to its
 // size, so a sentence that fifty reports repeat ranks no higher than one that two do.
-import ./similarity { Link, is_row }
+part proofs/coverage
+
+import ./centrality { Rank }
+import ./similarity { Link, beats, is_row }
 
 // Unrelated passages are often about this similar, through one word in common. Every passage starts
 // out covered this far, or hundreds of such accidents would outweigh a story that every report
@@ -14,7 +17,7 @@ import ./similarity { Link, is_row }
 const chance_similarity: F32 = 0.1
 
 pub type Coverage { pub readonly levels: List<F32> }
-  claim every level in @levels { level >= chance_similarity }
+  claim every level in @levels { chance_similarity <= level <= 1.0 }
 
 pub fn Coverage.new(passage_count: Size) -> Coverage {
   Coverage { levels: List.filled(passage_count, chance_similarity) }
@@ -51,27 +54,51 @@ pub spec fn Coverage.covers(self, links: [Link]) -> Bool {
 // The gain of a passage with these links, or none if it would cover nothing further. A gain can
 // only fall as more is seen. It's rounded to an F32 so that equal gains tie, whatever order their
 // parts were added in.
-fn Coverage.gain(self, links: [Link], ranks: [F64]) -> F32? {
+fn Coverage.gain(self, links: [Link], ranks: [Rank]) -> F32? {
   claim (result is none) == @covers(links)
+  claim if result is some(gain) { gain == @score(links, ranks) }
 
   if links.all(link => link.strength <= @levels[link.to]) { return none }
 
   var gain = 0.0
-  for link in links {
+  for at, link in links {
+    invariant identical(gain, @newly_covered(links[..at], ranks))
+
     gain += ranks[link.to] * max(F64(link.strength) - F64(@levels[link.to]), 0.0)
   }
 
   F32(gain)
 }
 
+// What a passage with these links would add, to seven digits.
+pub spec fn Coverage.score(self, links: [Link], ranks: [Rank]) -> F32 {
+  claim result >= 0.0
+
+  F32(@newly_covered(links, ranks))
+}
+
+// The sum of each linked passage's rank, times how far the link would raise its level.
+spec fn Coverage.newly_covered(self, links: [Link], ranks: [Rank]) -> F64 {
+  claim result >= 0.0
+
+  last = links.last() else return 0.0
+  if last.to >= ranks.size or last.to >= @levels.size { return 0.0 }
+  @newly_covered(links[..links.size - 1], ranks)
+    + ranks[last.to] * rise(last.strength, @levels[last.to])
+}
+
+spec fn rise(strength: F32, level: F32) -> F64 { max(F64(strength) - F64(level), 0.0) }
+
 // The passages that haven't yet been offered. Each has the gain that it had when it was last looked
 // at, which is at least its gain now, so only those near the top are ever looked at again.
 pub type Candidates { heap: Heap<Candidate> }
+  claim is_heap(@heap.items(), is_better)
 
-data Candidate { number: Size, gain: F32 }
+data Candidate { number: Size, gain: F32 } where gain >= 0.0
 
 pub fn Candidates.new(passage_count: Size) -> Candidates {
   claim every number: Size { result.has(number) == (number < passage_count) }
+  claim every number: Size { result.is_at_least(number, F32.infinity()) }
 
   unscored = List.filled_by(passage_count, number => Candidate { number, gain: F32.infinity() })
   Candidates { heap: Heap.of(unscored, is_better) }
@@ -81,14 +108,31 @@ pub spec fn Candidates.has(self, number: Int) -> Bool {
   @heap.items().any(candidate => candidate.number == number)
 }
 
+// The passage isn't stored with a lower gain than this.
+pub spec fn Candidates.is_at_least(self, number: Int, gain: F32) -> Bool {
+  every candidate in @heap.items() {
+    if candidate.number == number { candidate.gain >= gain }
+  }
+}
+
 // Removes the passage with the highest gain, or the first of several, and returns its number.
 // Returns none when no passage would add anything.
 pub fn Candidates.take_best(
   edit self,
   coverage: Coverage,
   links: [List<Link>],
-  ranks: [F64],
+  ranks: [Rank],
 ) -> Size? {
+  proved require every number, row in links { @is_at_least(number, coverage.score(row, ranks)) }
+  claim every number, row in links { @is_at_least(number, coverage.score(row, ranks)) }
+  claim if result is some(best) {
+    every number, row in links {
+      if (old self).has(number) and not coverage.covers(row) {
+        beats(best, coverage.score(links[best], ranks), number, coverage.score(row, ranks))
+      }
+    }
+  }
+
   claim if result is some(best) { (old self).has(best) and not coverage.covers(links[best]) }
   claim every number: Size {
     if @has(number) { (old self).has(number) and result is not none }
@@ -100,6 +144,8 @@ pub fn Candidates.take_best(
   }
 
   while @heap.pop(is_better) is some(top) {
+    invariant is_heap(@heap.items(), is_better)
+    invariant every number, row in links { @is_at_least(number, coverage.score(row, ranks)) }
     invariant every number: Size {
       if @has(number) { (old self).has(number) }
     }

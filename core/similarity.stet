@@ -9,8 +9,9 @@ const background_passages = 100
 // for no token in common, to 1, for the same tokens in the same proportions.
 //
 // Strengths are worked out as F64s and then rounded to F32. Besides halving the memory, that drops
-// the rounding errors, so a copy scores exactly 1 and a score that equals a threshold meets it.
-pub data Link { to: u32, strength: F32 }
+// the rounding errors, so a copy scores exactly 1, nothing scores more, and a score that equals a
+// threshold meets it.
+pub data Link { to: u32, strength: F32 } where 0.0 < strength <= 1.0
 
 // One token's weight in one passage.
 data Posting { passage: u32, weight: F64 }
@@ -93,12 +94,16 @@ pub spec fn meets(similarity: F32, threshold: F32) -> Bool {
   similarity >= threshold and similarity > 0.0
 }
 
-// The links are to passages that exist, in order, and each has some strength.
+// The higher value wins, and a tie goes to the lower number.
+pub spec fn beats(number: Int, value: F32, rival: Int, rival_value: F32) -> Bool {
+  value > rival_value or (value == rival_value and number <= rival)
+}
+
+// The links are to passages that exist, in order.
 pub spec fn is_row(links: [Link], passage_count: Int) -> Bool {
-  (every link in links { link.to < passage_count and link.strength > 0.0 })
-    and every j in 0..links.size {
-      every i in 0..j { links[i].to < links[j].to }
-    }
+  (every link in links { link.to < passage_count }) and every j in 0..links.size {
+    every i in 0..j { links[i].to < links[j].to }
+  }
 }
 
 // The links are to just the passages that are similar enough, in order, and say how similar each

@@ -47,3 +47,17 @@ test "links agree with the plain formula" (indexed: Sentences, asked: Sentences)
     }
   }
 }
+
+test "a very long passage is exactly as like itself as a short one is" {
+  tokens = List.filled_by(each(1_000, 100_000), at => "w{at.isqrt() + at % 7_919}")
+  expect Index.new([tokens[..], tokens[..]]).links(tokens, 1.0).map(link => link.strength)
+    == [1.0, 1.0]
+}
+
+test "a passage with tokens is fully like itself" (sentences: Sentences) {
+  passages = samples.tokens_of_each(sentences)
+  index = Index.new(passages.map(tokens => tokens[..]))
+  for number, tokens in passages {
+    expect index.links(tokens, 1.0).any(link => link.to == number) == not tokens.is_empty()
+  }
+}

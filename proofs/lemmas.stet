@@ -22,23 +22,6 @@ proof fn nearest_choice_speaks(
     }
 }
 
-// Each passage's level is its strongest link to anything that was read or brought in, or else 0.1.
-spec fn Corpus.is_coverage_of(
-  self,
-  coverage: Coverage,
-  already_read: [List<Text>],
-  choices: [Choice],
-) -> Bool {
-  coverage.levels.size == @numbering.places.size and every number, place in @numbering.places {
-    level = coverage.levels[number]
-    @is_covered(already_read, choices, place, level)
-      and already_read.all(tokens => @strength(tokens, place) <= level)
-      and every other: Place {
-        if brings(choices, other) { @strength(tokens_at(@documents, other), place) <= level }
-      }
-  }
-}
-
 // The passage needn't be offered to this draft again.
 spec fn Corpus.is_settled(
   self,
@@ -229,13 +212,28 @@ proof fn leaves_nothing_out(
     corpus.is_settled(draft, already_read, bare, place)
   }
 
+  require corpus.all_are_best(draft.budget, already_read, bare)
   claim corpus.all_add_something(already_read, attributed)
+  claim corpus.all_are_best(draft.budget, already_read, attributed)
   claim corpus.is_complete(draft.budget, already_read, attributed)
 
   prove every turn in 0..=bare.size {
     every place: Place {
       brings(attributed[..turn], place) == brings(bare[..turn], place)
     }
+  }
+
+  prove every turn, choice in attributed {
+    corpus.is_best(draft.budget, already_read, attributed[..turn], choice.place)
+  } by {
+    best_is_the_same(
+      corpus,
+      draft.budget,
+      already_read,
+      bare[..turn],
+      attributed[..turn],
+      choice.place,
+    )
   }
 
   prove every turn, choice in attributed {
@@ -266,5 +264,68 @@ proof fn does_no_harm(corpus: Corpus, budget: Size, already_read: [List<Text>], 
     if already_read.is_empty() and corpus.fits_alone(budget, place) { not choices.is_empty() }
   } by {
     could_open_with(corpus, budget, already_read, choices, place)
+  }
+}
+
+proof fn beats_the_rest(
+  corpus: Corpus,
+  draft: Draft,
+  coverage: Coverage,
+  already_read: [List<Text>],
+  choices: [Choice],
+  best: Int,
+) {
+  require 0 <= best < corpus.links.size, corpus.is_coverage_of(coverage, already_read, choices)
+  require every place: Place { draft.has(place) == brings(choices, place) }
+  require every place: Place {
+    if draft.has(place) { corpus.has(place) }
+  }
+
+  require every number, rival in corpus.numbering.places {
+    corpus.is_settled(draft, already_read, choices, rival)
+      or beats(
+        best,
+        coverage.score(corpus.links[best], corpus.ranks),
+        number,
+        coverage.score(corpus.links[number], corpus.ranks),
+      )
+  }
+
+  claim corpus.is_best(draft.budget, already_read, choices, corpus.numbering.places[best])
+
+  prove every rival in corpus.numbering.places {
+    if corpus.is_settled(draft, already_read, choices, rival) {
+      draft.has(rival) or not corpus.could_choose(draft.budget, already_read, choices, rival)
+    }
+  } by {
+    settled_is_not_chosen(corpus, draft, already_read, choices, rival)
+  }
+
+  prove corpus.wins(coverage, draft.budget, already_read, choices, best)
+}
+
+proof fn best_is_the_same(
+  corpus: Corpus,
+  budget: Size,
+  already_read: [List<Text>],
+  a: [Choice],
+  b: [Choice],
+  place: Place,
+) {
+  require every each: Place { brings(a, each) == brings(b, each) }
+  claim if corpus.is_best(budget, already_read, a, place) {
+    corpus.is_best(budget, already_read, b, place)
+  }
+
+  prove every rival in corpus.numbering.places {
+    corpus.could_choose(budget, already_read, a, rival)
+      == corpus.could_choose(budget, already_read, b, rival)
+  } by {
+    adds_the_same(corpus, already_read, a, b, rival)
+  }
+
+  prove every coverage: Coverage {
+    corpus.is_coverage_of(coverage, already_read, a)
+      == corpus.is_coverage_of(coverage, already_read, b)
   }
 }

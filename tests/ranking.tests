@@ -16,6 +16,10 @@ test "a passage that resembles nothing is the least central" {
   expect corpus.rank(at(0, 2)) < corpus.rank(at(0, 0)) / 5.0
 }
 
+test "a lone passage has all the rank, even with no tokens" {
+  expect Corpus([document([each("dam broke", "")])]).rank(at(0, 0)) == 1.0
+}
+
 test "has knows which places exist" {
   corpus = Corpus([document(["a", "b"]), []])
   expect corpus.has(at(0, 1))

@@ -1,0 +1,44 @@
+// Why a gain that `Candidates` stored earlier is still an upper bound.
+part of coverage
+
+// Seeing more never raises a score, however its sum rounds.
+pub proof fn scores_only_fall(before: Coverage, after: Coverage, links: [Link], ranks: [Rank]) {
+  require before.levels.size == after.levels.size
+  require every number, level in before.levels { level <= after.levels[number] }
+  decreases links.size
+  claim after.newly_covered(links, ranks) <= before.newly_covered(links, ranks)
+  claim after.score(links, ranks) <= before.score(links, ranks)
+
+  if links.last() is some(last) and last.to < ranks.size and last.to < before.levels.size {
+    rest = links[..links.size - 1]
+    scores_only_fall(before, after, rest, ranks)
+    rise_falls(last.strength, before.levels[last.to], after.levels[last.to])
+    sum_falls(
+      before.newly_covered(rest, ranks),
+      after.newly_covered(rest, ranks),
+      ranks[last.to],
+      rise(last.strength, before.levels[last.to]),
+      rise(last.strength, after.levels[last.to]),
+    )
+  }
+
+  rounding_keeps_order(after.newly_covered(links, ranks), before.newly_covered(links, ranks))
+}
+
+proof fn rise_falls(strength: F32, low: F32, high: F32) {
+  require 0.0 <= strength <= 1.0, 0.0 <= low <= high <= 1.0
+  claim 0.0 <= rise(strength, high) <= rise(strength, low) <= 1.0
+}
+
+proof fn sum_falls(high_sum: F64, low_sum: F64, rank: F64, high: F64, low: F64) {
+  require 0.0 <= low_sum <= high_sum, 0.0 <= rank <= 1.0, 0.0 <= low <= high <= 1.0
+  claim low_sum + rank * low <= high_sum + rank * high
+  prove 0.0 <= rank * low <= rank * high <= 1.0
+  prove low_sum + rank * low <= high_sum + rank * low
+  prove high_sum + rank * low <= high_sum + rank * high
+}
+
+proof fn rounding_keeps_order(low: F64, high: F64) {
+  require low <= high
+  claim F32(low) <= F32(high)
+}
