@@ -114,6 +114,7 @@ pub fn Corpus.near_duplicates(self, place: Place) -> List<Place> {
   claim in_source_order(result)
 
   number = @numbering.number(place)
+  proof repeats_are_linked(self, place, number)
   links = @links[number].filter(link => link.to != number and link.strength >= @options.too_similar)
   links.map(link => @numbering.places[link.to])
 }
@@ -200,6 +201,8 @@ pub fn Corpus.summarize(self, budget: Size, already_read: [List<Text>] = []) -> 
   attributed =
     List.filled_by(choices.size, turn => Choice { ..choices[turn], stands_for: stands_for[turn] })
   proof leaves_nothing_out(self, draft, already_read, choices, attributed)
+  proof speaks_the_same(self, choices, attributed)
+  proof only_one_speaks(self, attributed)
   proof does_no_harm(self, budget, already_read, attributed)
   Extract { excerpts: draft.excerpts(@documents), choices: attributed, length: draft.length }
 }
@@ -386,6 +389,8 @@ spec fn Corpus.has_exact_context(self, choices: [Choice]) -> Bool {
 // The choice of this turn is linked to the passage, more strongly than any earlier choice is, and
 // at least as strongly as any later one.
 spec fn Corpus.speaks_for(self, choices: [Choice], turn: Int, place: Place) -> Bool {
+  opaque
+
   require 0 <= turn < choices.size
 
   own = @strength(tokens_at(@documents, choices[turn].place), place)

@@ -189,6 +189,43 @@ proof fn could_open_with(
   )
 }
 
+proof fn repeats_are_linked(corpus: Corpus, place: Place, number: Int) {
+  require 0 <= number < corpus.links.size, corpus.numbering.places[number] == place
+  claim every other: Place {
+    corpus.is_too_similar(place, other) == any link in corpus.links[number] {
+      link.to != number
+        and link.strength >= corpus.options.too_similar
+        and corpus.numbering.places.get(link.to) == other
+    }
+  }
+
+  prove corpus.index.are_links(
+    corpus.links[number],
+    tokens_at(corpus.documents, place),
+    corpus.options.link_threshold(),
+  )
+}
+
+proof fn speaks_the_same(corpus: Corpus, a: [Choice], b: [Choice]) {
+  require a.size == b.size, every turn, choice in a { choice.place == b[turn].place }
+  claim every turn in 0..a.size {
+    every place: Place {
+      corpus.speaks_for(a, turn, place) == corpus.speaks_for(b, turn, place)
+    }
+  }
+}
+
+proof fn only_one_speaks(corpus: Corpus, choices: [Choice]) {
+  claim every later in 0..choices.size {
+    every earlier in 0..later {
+      every place: Place {
+        not (corpus.speaks_for(choices, earlier, place)
+          and corpus.speaks_for(choices, later, place))
+      }
+    }
+  }
+}
+
 // What `choose` claims is still true once its choices say what they stand for.
 proof fn leaves_nothing_out(
   corpus: Corpus,
