@@ -289,11 +289,7 @@ fn Corpus.cover(self, edit coverage: Coverage, places: [Place]) {
   proved require coverage.levels.size == @numbering.places.size and places.all(place => @has(place))
   claim @is_raised_by(old coverage, coverage, places)
 
-  for at, place in places {
-    invariant @is_raised_by(old coverage, coverage, places[..at])
-
-    coverage.add(@links_of(place))
-  }
+  for place in places { coverage.add(@links_of(place)) }
 }
 
 // Returns the passages that each choice stands for.

@@ -40,7 +40,6 @@ fn nearest_choices(choices: [[Link]], passage_count: Size) -> List<Nearest?> {
 
   var nearest = List<Nearest?>.filled(passage_count, none)
   for choice, links in choices {
-    invariant nearest.size == passage_count
     invariant every number, entry in nearest {
       if entry is some(best) {
         best.choice < choice and any link in choices[best.choice] {
@@ -55,27 +54,7 @@ fn nearest_choices(choices: [[Link]], passage_count: Size) -> List<Nearest?> {
       }
     }
 
-    for at, link in links {
-      invariant nearest.size == passage_count
-      invariant every number, entry in nearest {
-        if entry is some(best) {
-          best.choice <= choice and any each in choices[best.choice] {
-            each.to == number and each.strength == best.strength
-          }
-        }
-      }
-
-      invariant every earlier in 0..choice {
-        every each in choices[earlier] {
-          nearest[each.to] is some(best)
-            and beats(best.choice, best.strength, earlier, each.strength)
-        }
-      }
-
-      invariant every each in links[..at] {
-        nearest[each.to] is some(best) and beats(best.choice, best.strength, choice, each.strength)
-      }
-
+    for link in links {
       if nearest[link.to] is some(rival) and rival.strength >= link.strength { continue }
       nearest[link.to] = Nearest { choice, strength: link.strength }
     }

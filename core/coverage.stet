@@ -33,17 +33,7 @@ pub fn Coverage.add(edit self, links: [Link]) {
         and links.any(link => link.to == number and link.strength == level))
   }
 
-  for at, link in links {
-    invariant @levels.size == old @levels.size
-      and every each in links[..at] { each.strength <= @levels[each.to] }
-    invariant every number, level in @levels {
-      level == (old @levels)[number]
-        or (level > (old @levels)[number]
-          and links.any(each => each.to == number and each.strength == level))
-    }
-
-    @levels[link.to] = max(@levels[link.to], link.strength)
-  }
+  for link in links { @levels[link.to] = max(@levels[link.to], link.strength) }
 }
 
 // Each passage that these links lead to is already covered at least as far as they'd cover it.

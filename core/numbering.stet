@@ -14,10 +14,6 @@ pub fn Numbering.new(documents: [Document]) -> Numbering {
 
   var places = List<Place>(), first_numbers = List<Size>()
   for document, passages in documents {
-    invariant every place: Place {
-      places.has(place) == (exists(documents, place) and place.document < document)
-    }
-
     first_numbers.push(places.size)
     for passage in 0..passages.size {
       invariant every place: Place {

@@ -146,11 +146,6 @@ proof fn settled_is_not_chosen(
   prove every each: Place {
     if draft.has(each) or each == place or needs(corpus.documents, place, each) { larger.has(each) }
   }
-
-  prove draft.grows_into(corpus.documents, place, larger)
-  prove if draft.lacks_room_for(corpus.documents, place) {
-    total_length(corpus.documents, larger) > draft.budget
-  }
 }
 
 proof fn what_adds_is_new(
@@ -253,12 +248,6 @@ proof fn leaves_nothing_out(
   claim corpus.all_add_something(already_read, attributed)
   claim corpus.all_are_best(draft.budget, already_read, attributed)
   claim corpus.is_complete(draft.budget, already_read, attributed)
-
-  prove every turn in 0..=bare.size {
-    every place: Place {
-      brings(attributed[..turn], place) == brings(bare[..turn], place)
-    }
-  }
 
   prove every turn, choice in attributed {
     corpus.is_best(draft.budget, already_read, attributed[..turn], choice.place)

@@ -21,8 +21,6 @@ pub proof fn scores_only_fall(before: Coverage, after: Coverage, links: [Link], 
       rise(last.strength, after.levels[last.to]),
     )
   }
-
-  rounding_keeps_order(after.newly_covered(links, ranks), before.newly_covered(links, ranks))
 }
 
 proof fn rise_falls(strength: F32, low: F32, high: F32) {
@@ -33,12 +31,5 @@ proof fn rise_falls(strength: F32, low: F32, high: F32) {
 proof fn sum_falls(high_sum: F64, low_sum: F64, rank: F64, high: F64, low: F64) {
   require 0.0 <= low_sum <= high_sum, 0.0 <= rank <= 1.0, 0.0 <= low <= high <= 1.0
   claim low_sum + rank * low <= high_sum + rank * high
-  prove 0.0 <= rank * low <= rank * high <= 1.0
-  prove low_sum + rank * low <= high_sum + rank * low
   prove high_sum + rank * low <= high_sum + rank * high
-}
-
-proof fn rounding_keeps_order(low: F64, high: F64) {
-  require low <= high
-  claim F32(low) <= F32(high)
 }
