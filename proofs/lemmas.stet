@@ -38,6 +38,7 @@ spec fn Corpus.is_settled(
     or not @adds_something(already_read, choices, place)
 }
 
+// The test that drops a candidate is the one that `adds_something` describes.
 proof fn covered_adds_nothing(
   corpus: Corpus,
   coverage: Coverage,
@@ -71,6 +72,7 @@ spec fn Corpus.is_raised_by(self, before: Coverage, after: Coverage, places: [Pl
     }
 }
 
+// Covering a choice and its context keeps the levels right, and raises no score.
 proof fn covers_one_more(
   corpus: Corpus,
   before: Coverage,
@@ -82,6 +84,11 @@ proof fn covers_one_more(
   require corpus.is_coverage_of(before, already_read, earlier)
   require corpus.is_raised_by(before, after, choice.context + [choice.place])
   claim corpus.is_coverage_of(after, already_read, earlier + [choice])
+  claim every row in corpus.links {
+    after.score(row, corpus.ranks) <= before.score(row, corpus.ranks)
+  } by {
+    scores_only_fall(before, after, row, corpus.ranks)
+  }
 
   prove every each: Place {
     brings(earlier + [choice], each)
@@ -89,22 +96,24 @@ proof fn covers_one_more(
   }
 }
 
-proof fn stays_settled(
+// A reason to pass over a passage still holds after another choice.
+proof fn all_stay_settled(
   corpus: Corpus,
   before: Draft,
   after: Draft,
   already_read: [List<Text>],
   earlier: [Choice],
   choice: Choice,
-  place: Place,
 ) {
   require before.budget == after.budget,
     every each: Place {
       if before.has(each) { after.has(each) }
     }
 
-  claim if corpus.is_settled(before, already_read, earlier, place) {
-    corpus.is_settled(after, already_read, earlier + [choice], place)
+  claim every place in corpus.numbering.places {
+    if corpus.is_settled(before, already_read, earlier, place) {
+      corpus.is_settled(after, already_read, earlier + [choice], place)
+    }
   }
 
   prove every each: Place {
@@ -112,6 +121,7 @@ proof fn stays_settled(
   }
 }
 
+// What a passage adds depends only on which passages are in.
 proof fn adds_the_same(
   corpus: Corpus,
   already_read: [List<Text>],
@@ -124,6 +134,7 @@ proof fn adds_the_same(
     == corpus.adds_something(already_read, b, place)
 }
 
+// The loop's reasons for passing over a passage are the rules' reasons.
 proof fn settled_is_not_chosen(
   corpus: Corpus,
   draft: Draft,
@@ -148,6 +159,7 @@ proof fn settled_is_not_chosen(
   }
 }
 
+// A copy has the same links as its original, and a passage with no tokens has none.
 proof fn what_adds_is_new(
   corpus: Corpus,
   already_read: [List<Text>],
@@ -159,6 +171,7 @@ proof fn what_adds_is_new(
   }
 }
 
+// A passage that fits alone could be the first choice, since it covers itself.
 proof fn could_open_with(
   corpus: Corpus,
   budget: Size,
@@ -184,6 +197,7 @@ proof fn could_open_with(
   )
 }
 
+// The threshold for links is never above `too_similar`, so a row has every near-duplicate.
 proof fn repeats_are_linked(corpus: Corpus, place: Place, number: Int) {
   require 0 <= number < corpus.links.size, corpus.numbering.places[number] == place
   claim every other: Place {
@@ -201,6 +215,7 @@ proof fn repeats_are_linked(corpus: Corpus, place: Place, number: Int) {
   )
 }
 
+// Which choice speaks for a passage depends only on the choices' places.
 proof fn speaks_the_same(corpus: Corpus, a: [Choice], b: [Choice]) {
   require a.size == b.size, every turn, choice in a { choice.place == b[turn].place }
   claim every turn in 0..a.size {
@@ -293,6 +308,7 @@ proof fn does_no_harm(corpus: Corpus, budget: Size, already_read: [List<Text>], 
   }
 }
 
+// A passage that beats every remaining candidate beats every one that could be chosen.
 proof fn beats_the_rest(
   corpus: Corpus,
   draft: Draft,
@@ -330,6 +346,7 @@ proof fn beats_the_rest(
   prove corpus.wins(coverage, draft.budget, already_read, choices, best)
 }
 
+// Which passage is best depends only on which passages are in.
 proof fn best_is_the_same(
   corpus: Corpus,
   budget: Size,

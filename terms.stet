@@ -1,0 +1,223 @@
+// Defines the terms that the claims in lexrank.stet use. None of this is ever run.
+part of lexrank
+
+// How similar some tokens are to the passage at this place.
+spec fn Corpus.similarity(self, tokens: [Text], place: Place) -> F32 {
+  number = @numbering.places.find(place) else return 0.0
+  @index.similarity(tokens, number)
+}
+
+spec fn Corpus.is_too_similar(self, place: Place, other: Place) -> Bool {
+  other != place and meets(@similarity(tokens_at(@documents, place), other), @options.too_similar)
+}
+
+// The same similarity if it makes a link, and otherwise 0.
+spec fn Corpus.strength(self, tokens: [Text], place: Place) -> F32 {
+  opaque
+
+  claim result >= 0.0
+  claim if result > 0.0 { @has(place) }
+
+  alike = @similarity(tokens, place)
+  if meets(alike, @options.linked) or meets(alike, @options.too_similar) { alike } else { 0.0 }
+}
+
+// The links are to just the passages that these tokens are linked to, each with its strength.
+spec fn Corpus.are_links(self, links: [Link], tokens: [Text]) -> Bool {
+  is_row(links, @numbering.places.size)
+    and (every link in links {
+      identical(link.strength, @strength(tokens, @numbering.places[link.to]))
+    })
+    and every number, place in @numbering.places {
+      if @strength(tokens, place) > 0.0 { links.any(link => link.to == number) }
+    }
+}
+
+// Whether one of these choices puts the passage in the extract, as itself or as its context.
+spec fn brings(choices: [Choice], place: Place) -> Bool {
+  choices.any(choice => choice.place == place or choice.context.has(place))
+}
+
+// No choice is too similar to an earlier choice, to that one's context or to its own.
+spec fn Corpus.avoids_repeats(self, choices: [Choice]) -> Bool {
+  every turn, choice in choices {
+    every other: Place {
+      if @is_too_similar(choice.place, other) { not brings(choices[..turn + 1], other) }
+    }
+  }
+}
+
+// Each choice is new to the extract. Its context is just the passages that it depends on, directly
+// or not, which weren't in by its turn.
+spec fn Corpus.has_exact_context(self, choices: [Choice]) -> Bool {
+  every turn, choice in choices {
+    not brings(choices[..turn], choice.place)
+      and in_source_order(choice.context)
+      and every other: Place {
+        choice.context.has(other)
+          == (needs(@documents, choice.place, other) and not brings(choices[..turn], other))
+      }
+  }
+}
+
+// The choice of this turn is linked to the passage, more strongly than any earlier choice is, and
+// at least as strongly as any later one.
+spec fn Corpus.speaks_for(self, choices: [Choice], turn: Int, place: Place) -> Bool {
+  opaque
+
+  require 0 <= turn < choices.size
+
+  own = @strength(tokens_at(@documents, choices[turn].place), place)
+  own > 0.0 and every other_turn, other in choices {
+    rival = @strength(tokens_at(@documents, other.place), place)
+    if other_turn < turn { rival < own } else { rival <= own }
+  }
+}
+
+// Whether something that was read or brought in is linked to the passage at least this strongly.
+// Any passage counts as covered up to 0.1.
+spec fn Corpus.is_covered(
+  self,
+  already_read: [List<Text>],
+  choices: [Choice],
+  place: Place,
+  level: F32,
+) -> Bool {
+  level <= 0.1
+    or already_read.any(tokens => level <= @strength(tokens, place))
+    or any other: Place {
+      brings(choices, other) and level <= @strength(tokens_at(@documents, other), place)
+    }
+}
+
+// Each passage's level is its strongest link to anything that was read or brought in, or else 0.1.
+spec fn Corpus.is_coverage_of(
+  self,
+  coverage: Coverage,
+  already_read: [List<Text>],
+  choices: [Choice],
+) -> Bool {
+  coverage.levels.size == @numbering.places.size and every number, place in @numbering.places {
+    level = coverage.levels[number]
+    @is_covered(already_read, choices, place, level)
+      and already_read.all(tokens => @strength(tokens, place) <= level)
+      and every other: Place {
+        if brings(choices, other) { @strength(tokens_at(@documents, other), place) <= level }
+      }
+  }
+}
+
+// Some passage is more strongly linked to this one than to anything that was read or brought in.
+spec fn Corpus.adds_something(
+  self,
+  already_read: [List<Text>],
+  choices: [Choice],
+  place: Place,
+) -> Bool {
+  opaque
+  any other in @numbering.places {
+    not @is_covered(already_read, choices, other, @strength(tokens_at(@documents, place), other))
+  }
+}
+
+spec fn Corpus.all_add_something(self, already_read: [List<Text>], choices: [Choice]) -> Bool {
+  every turn, choice in choices { @adds_something(already_read, choices[..turn], choice.place) }
+}
+
+spec fn Corpus.all_are_best(
+  self,
+  budget: Size,
+  already_read: [List<Text>],
+  choices: [Choice],
+) -> Bool {
+  every turn, choice in choices {
+    @is_best(budget, already_read, choices[..turn], choice.place)
+  }
+}
+
+// No passage that could be chosen next scores higher than this one, and no earlier one ties with
+// it. Only one set of levels meets `is_coverage_of`, so the `any` just names it.
+spec fn Corpus.is_best(
+  self,
+  budget: Size,
+  already_read: [List<Text>],
+  choices: [Choice],
+  place: Place,
+) -> Bool {
+  opaque
+  own = @numbering.places.find(place) else return false
+  any coverage: Coverage {
+    @is_coverage_of(coverage, already_read, choices)
+      and @wins(coverage, budget, already_read, choices, own)
+  }
+}
+
+spec fn Corpus.wins(
+  self,
+  coverage: Coverage,
+  budget: Size,
+  already_read: [List<Text>],
+  choices: [Choice],
+  own: Int,
+) -> Bool {
+  0 <= own < @links.size and every number, rival in @numbering.places {
+    if not brings(choices, rival) and @could_choose(budget, already_read, choices, rival) {
+      beats(
+        own,
+        coverage.score(@links[own], @ranks),
+        number,
+        coverage.score(@links[number], @ranks),
+      )
+    }
+  }
+}
+
+// No passage outside the extract could be chosen next.
+spec fn Corpus.is_complete(
+  self,
+  budget: Size,
+  already_read: [List<Text>],
+  choices: [Choice],
+) -> Bool {
+  every place: Place {
+    if @has(place) and not brings(choices, place) {
+      not @could_choose(budget, already_read, choices, place)
+    }
+  }
+}
+
+// With this passage and all that it depends on, the extract would be within the budget and have
+// nothing that's too similar to it. And the passage would add something.
+spec fn Corpus.could_choose(
+  self,
+  budget: Size,
+  already_read: [List<Text>],
+  choices: [Choice],
+  place: Place,
+) -> Bool {
+  larger = @numbering.places.filter(each => {
+    brings(choices, each) or each == place or needs(@documents, place, each)
+  })
+
+  total_length(@documents, larger) <= budget
+    and not larger.any(other => @is_too_similar(place, other))
+    and @adds_something(already_read, choices, place)
+}
+
+// The passage has tokens, and they aren't just those of one that was read or brought in.
+spec fn Corpus.is_new(self, already_read: [List<Text>], choices: [Choice], place: Place) -> Bool {
+  tokens = tokens_at(@documents, place)
+  not tokens.is_empty() and already_read.all(seen => seen != tokens) and every other: Place {
+    if brings(choices, other) { tokens_at(@documents, other) != tokens }
+  }
+}
+
+// The passage depends on nothing, and is within the budget. It's also fully like itself, which is
+// true of any passage that has tokens, though that's only tested.
+spec fn Corpus.fits_alone(self, budget: Size, place: Place) -> Bool {
+  if not exists(@documents, place) { return false }
+  passage = @documents[place.document][place.passage]
+  passage.depends_on.is_empty()
+    and passage.length <= budget
+    and @similarity(passage.tokens, place) == 1.0
+}
