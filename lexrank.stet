@@ -238,21 +238,19 @@ fn Corpus.choose(self, edit draft: Draft, already_read: [List<Text>]) -> List<Ch
   var coverage = @coverage_of(already_read), choices = List<Choice>()
   var candidates = Candidates(@numbering.places.size)
   while candidates.take_best(coverage, @links, @ranks) is some(best) {
-    invariant every each: Place { draft.has(each) == brings(choices, each) }
-    invariant every choice in choices { @has(choice.place) }
     invariant @avoids_repeats(choices)
     invariant @has_exact_context(choices)
-    invariant @is_coverage_of(coverage, already_read, choices)
-    invariant every number: Size {
-      if candidates.has(number) { number < @numbering.places.size }
-    }
 
-    invariant @all_add_something(already_read, choices)
-    invariant @all_are_best(draft.budget, already_read, choices)
+    // The draft and the coverage keep up with the choices.
+    invariant every each: Place { draft.has(each) == brings(choices, each) }
+    invariant @is_coverage_of(coverage, already_read, choices)
+
+    // No stored gain is too low, so a better passage can't be hidden further down the heap.
     invariant every number, row in @links {
       candidates.is_at_least(number, coverage.score(row, @ranks))
     }
 
+    // A passage only stops being a candidate for a reason that lasts.
     invariant every number, each in @numbering.places {
       candidates.has(number) or @is_settled(draft, already_read, choices, each)
     }

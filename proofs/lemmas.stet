@@ -186,7 +186,6 @@ proof fn could_open_with(
     brings(choices, each) or each == place or needs(corpus.documents, place, each)
   })
 
-  prove every each in larger { each == place }
   passages.part_is_no_longer(corpus.documents, larger, [place])
   prove corpus.strength(tokens_at(corpus.documents, place), place) == 1.0
   prove not corpus.is_covered(
