@@ -61,3 +61,11 @@ test "a passage with tokens is fully like itself" (sentences: Sentences) {
     expect index.links(tokens, 1.0).any(link => link.to == number) == not tokens.is_empty()
   }
 }
+
+test "a token that thousands of passages share links every one of them" {
+  passages: List<List<Text>> = List.filled_by(5_000, number => ["dam", "w{number}"])
+  links = Index.new(passages.map(tokens => tokens[..])).links(["dam"], 0.0)
+  expected = model.linked_similarity(["dam"], passages[0], passages, 0.0)
+  expect links.size == passages.size
+  expect links.all(link => F64(link.strength).is_near(expected, 1e-9))
+}

@@ -1,5 +1,5 @@
 // Summarizes fifty long reports, and a few awkward shapes of input, and prints the time each took.
-import lexrank { Corpus, Document, Extract, Passage }
+import lexrank { Corpus, Document, Extract, Passage, Place }
 import random
 
 const report_count = 50
@@ -28,6 +28,13 @@ fn timed_summary(title: Str, take documents: List<Document>, budget: Size) -> Ex
   ranked = Clock.monotonic()
   extract = corpus.summarize(budget)
   Console.print("{title}: ranked in {ranked - start}, summarized in {Clock.monotonic() - ranked}")
+
+  var total_rank = 0.0
+  for document, passages in corpus.documents {
+    for passage in 0..passages.size { total_rank += corpus.rank(Place { document, passage }) }
+  }
+
+  check(total_rank.is_near(1.0, 1e-9), "the ranks add up to 1")
   extract
 }
 

@@ -88,6 +88,10 @@ test "a near-duplicate is left out, however much room there is" {
   expect texts(corpus.summarize(100)) == ["the dam broke on monday"]
 }
 
+test "the defaults are the ones in the README" {
+  expect Options {} == Options { linked: 0.1, too_similar: 0.5 }
+}
+
 test "a similarity that equals the limit is too similar" {
   documents = [document(["a b", "b c", "c a"])]  // Each pair's cosine is 0.5.
   expect texts(Corpus(documents, Options { too_similar: 0.5 }).summarize(100)) == ["a b"]

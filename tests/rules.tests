@@ -195,3 +195,15 @@ test "extracts of fuller documents keep the rules" {
   limits = Limits { linked: each(0.0, 0.1, 0.3, 0.8), too_similar: 0.5 }
   check_rules(documents, each(30, 1000), already_read, limits)
 }
+
+test "extracts of long, repetitive or barely linked passages keep the rules" {
+  var rng = random.new(each(1, 2, 3))
+  long =
+    List.filled_by(5, _ => List.filled_by(40, _ => random_tokens(edit rng)).flat_map(run => run))
+
+  // These two share one token in forty with each other, and none with the rest.
+  faint = [0, 39].map(first => List.filled_by(40, offset => "rare{first + offset}"))
+  passages = (long + faint).map(tokens => Passage { tokens, length: 1 })
+  limits = Limits { linked: each(0.0, 0.1), too_similar: 0.9 }
+  check_rules([passages], each(2, 7), [random_tokens(edit rng)], limits)
+}
