@@ -13,6 +13,8 @@
 5. No passage is chosen for its own sake if it's too similar to one that's already included.
 6. Of the passages that could go in, the next choice is the one that speaks for most of what I haven't yet seen.
 7. A choice stands only for passages that resemble it.
+8. Nothing comes in as context unless its choice depends on it.
+9. My extract doesn't stop while a passage that adds something could still go in.
 
 ## Other rules
 - Of passages with equal scores, the first in source order is chosen.

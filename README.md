@@ -58,16 +58,28 @@ An `Extract` has the `excerpts` to show, in source order, their total `length`, 
 Building a corpus takes time in proportion to the square of the number of passages, and 8 bytes for each link in each direction. On synthetic prose, 10,000 passages took 0.2 s, and 50,000 took 4 s. A summary then took at most about a tenth of that, so keep the corpus if you want several. The worst cases at scale are passages that are all alike (800 MB for 10,000) and one unbroken chain of dependencies (8 s for a summary of 50,000).
 
 ## What's proved
+The proofs take the similarities and ranks as they're computed, and cover what's done with them. The claims are in lexrank.stet, and the terms that they use are in terms.stet.
+
 For every call of `summarize` that returns:
 - The excerpts' lengths add up to the extract's `length`, which is within the budget.
 - Each excerpt is an unchanged passage of your documents. They're in source order, and none appears twice.
 - Every passage that an excerpt depends on is an excerpt too.
-- The excerpts are exactly the choices and their context.
-- None of a choice's `near_duplicates` is an earlier choice, or in the context of that choice or an earlier one. Measuring similarity, and so finding the near-duplicates, is only tested.
+- The excerpts are exactly the choices and their context. A choice's context is exactly the passages that it depends on, directly or not, which weren't in by its turn.
+- No choice is too similar, by your `too_similar`, to an earlier choice, to that one's context or to its own.
+- Every choice has tokens, and isn't a word-for-word copy of something that was read or that came in at an earlier turn.
+- Each choice adds something, and has the best score of the passages that could go in at its turn. Scores are compared to seven digits, and a tie goes to the first in source order.
+- The extract doesn't stop early. Each passage that's left out doesn't fit with its dependencies, is too similar to one of them or to an excerpt, or adds nothing to what was read and included.
+- If nothing was read, and some passage that depends on nothing fits and is fully like itself, the extract isn't empty. That every passage with tokens is fully like itself is only tested.
+- A choice stands for exactly the passages outside the extract that are linked to it more strongly than to any earlier choice, and at least as strongly as to any later one. So none is under two choices.
 
-`Corpus` keeps your documents as they are, and fails exactly when a dependency doesn't point back.
+`Corpus` keeps your documents and options as they are, and fails exactly when a dependency doesn't point back. It links exactly the passages whose similarity is above 0 and reaches `linked` or `too_similar`. `near_duplicates` lists exactly the other passages that are too similar, in source order.
 
 ## What's only tested
-Generated documents are checked against a slow, plain model (tests/) for the similarities, the ranks, that each choice is the best one allowed, that the extract doesn't stop early, that context is no more than is needed, and what each choice stands for. test/many_reports.stet runs fifty reports of 200 passages each.
+- That a similarity is the cosine of TF-IDF vectors, and so is the same in both directions. The proofs measure it from the choice's side.
+- That the ranks are LexRank's, that they add up to 1, and that `rank` returns the right one.
+- That a call returns, and how long it takes.
 
-Indexes and sums are checked at run time where they aren't proved. An option outside 0 to 1, a negative length or budget, or a place that doesn't exist is the caller's mistake, and panics.
+Generated documents and options are checked against a slow, plain model (tests/), for the similarities, ranks and near-duplicates, and for each turn of an extract. test/many_reports.stet runs fifty reports of 200 passages each.
+
+## What's checked at run time
+Each link's similarity and each rank is checked to lie between 0 and 1, which the proofs rely on. Indexes and sums are checked where they aren't proved. An option outside 0 to 1, a negative length or budget, or a place that doesn't exist is the caller's mistake, and panics.
