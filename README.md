@@ -79,7 +79,7 @@ For every call of `summarize` that returns:
 - That the ranks are LexRank's, that they add up to 1, and that `rank` returns the right one.
 - That a call returns, and how long it takes.
 
-Generated documents and options are checked against a slow, plain model (tests/), for the similarities, ranks and near-duplicates, and for each turn of an extract. test/many_reports.stet runs fifty reports of 200 passages each.
+Generated documents and options are checked against a slow, plain model (tests/), for the similarities, ranks and near-duplicates, and for each turn of an extract. test/many_reports.stet runs fifty reports of 200 passages each, and test/imported.sh runs the example above in a program of its own.
 
 ## What's checked at run time
 Each link's similarity and each rank is checked to lie between 0 and 1, which the proofs rely on. Indexes and sums are checked where they aren't proved. An option outside 0 to 1, a negative length or budget, or a place that doesn't exist is the caller's mistake, and panics.

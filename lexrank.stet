@@ -246,9 +246,7 @@ fn Corpus.choose(self, edit draft: Draft, already_read: [List<Text>]) -> List<Ch
     invariant @is_coverage_of(coverage, already_read, choices)
 
     // No stored gain is too low, so a better passage can't be hidden further down the heap.
-    invariant every number, row in @links {
-      candidates.is_at_least(number, coverage.score(row, @ranks))
-    }
+    invariant candidates.has_bounds(coverage, @links, @ranks)
 
     // A passage only stops being a candidate for a reason that lasts.
     invariant every number, each in @numbering.places {
@@ -274,15 +272,16 @@ fn Corpus.choose(self, edit draft: Draft, already_read: [List<Text>]) -> List<Ch
 
 // Records that the reader will see these passages.
 fn Corpus.cover(self, edit coverage: Coverage, places: [Place]) {
-  proved require coverage.levels.size == @numbering.places.size and places.all(place => @has(place))
-  claim @is_raised_by(old coverage, coverage, places)
+  claim if old coverage.levels.size == @numbering.places.size and places.all(place => @has(place)) {
+    @is_raised_by(old coverage, coverage, places)
+  }
 
   for place in places { coverage.add(@links_of(place)) }
 }
 
 // Returns the passages that each choice stands for.
 fn Corpus.attribute(self, choices: [Choice], draft: Draft) -> List<List<Place>> {
-  proved require every choice in choices { @has(choice.place) }
+  require choices.all(choice => @has(choice.place))
   claim result.size == choices.size and every places in result { in_source_order(places) }
   claim every turn, places in result {
     every place: Place {

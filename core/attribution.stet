@@ -5,19 +5,23 @@ import ./similarity { Link, beats, is_row }
 // order. A passage that isn't included goes to the choice that it's most strongly linked to, or the
 // first of several. One that's linked to no choice goes to none.
 pub fn attribute(choices: [[Link]], is_included: [Bool]) -> List<List<Size>> {
-  proved require every links in choices { is_row(links, is_included.size) }
+  spec are_rows = every links in choices { is_row(links, is_included.size) }
   claim result.size == choices.size
-  claim every choice, numbers in result {
-    every number: Size {
-      numbers.has(number) == any link in choices[choice] {
-        link.to == number and not is_included[number] and is_nearest(choices, choice, link)
+  claim if are_rows {
+    every choice, numbers in result {
+      every number: Size {
+        numbers.has(number) == any link in choices[choice] {
+          link.to == number and not is_included[number] and is_nearest(choices, choice, link)
+        }
       }
     }
   }
 
-  claim every numbers in result {
-    every j in 0..numbers.size {
-      every i in 0..j { numbers[i] < numbers[j] }
+  claim if are_rows {
+    every numbers in result {
+      every j in 0..numbers.size {
+        every i in 0..j { numbers[i] < numbers[j] }
+      }
     }
   }
 
@@ -30,11 +34,12 @@ pub fn attribute(choices: [[Link]], is_included: [Bool]) -> List<List<Size>> {
 
 // For each passage, the choice that it's most strongly linked to, or the first of several.
 fn nearest_choices(choices: [[Link]], passage_count: Size) -> List<Nearest?> {
-  proved require every links in choices { is_row(links, passage_count) }
   claim result.size == passage_count
-  claim every choice, links in choices {
-    every link in links {
-      (result[link.to]?.choice == choice) == is_nearest(choices, choice, link)
+  claim if every links in choices { is_row(links, passage_count) } {
+    every choice, links in choices {
+      every link in links {
+        (result[link.to]?.choice == choice) == is_nearest(choices, choice, link)
+      }
     }
   }
 
@@ -50,7 +55,9 @@ fn nearest_choices(choices: [[Link]], passage_count: Size) -> List<Nearest?> {
 
     invariant every earlier in 0..choice {
       every link in choices[earlier] {
-        nearest[link.to] is some(best) and beats(best.choice, best.strength, earlier, link.strength)
+        link.to < passage_count
+          and nearest[link.to] is some(best)
+          and beats(best.choice, best.strength, earlier, link.strength)
       }
     }
 

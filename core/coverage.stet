@@ -9,7 +9,7 @@
 part proofs/coverage
 
 import ./centrality { Rank }
-import ./similarity { Link, beats, is_row }
+import ./similarity { Link, beats }
 
 // Unrelated passages are often about this similar, through one word in common. Every passage starts
 // out covered this far, or hundreds of such accidents would outweigh a story that every report
@@ -25,7 +25,6 @@ pub fn Coverage.new(passage_count: Size) -> Coverage {
 
 // Records that the reader has seen a passage with these links.
 pub fn Coverage.add(edit self, links: [Link]) {
-  proved require is_row(links, @levels.size)
   claim @levels.size == old @levels.size and @covers(links)
   claim every number, level in @levels {
     level == (old @levels)[number]
@@ -105,6 +104,16 @@ pub spec fn Candidates.is_at_least(self, number: Int, gain: F32) -> Bool {
   }
 }
 
+// No passage's stored gain is below its score now.
+pub spec fn Candidates.has_bounds(
+  self,
+  coverage: Coverage,
+  links: [List<Link>],
+  ranks: [Rank],
+) -> Bool {
+  every number, row in links { @is_at_least(number, coverage.score(row, ranks)) }
+}
+
 // Removes the passage with the highest gain, or the first of several, and returns its number.
 // Returns none when no passage would add anything.
 pub fn Candidates.take_best(
@@ -113,9 +122,9 @@ pub fn Candidates.take_best(
   links: [List<Link>],
   ranks: [Rank],
 ) -> Size? {
-  proved require every number, row in links { @is_at_least(number, coverage.score(row, ranks)) }
-  claim every number, row in links { @is_at_least(number, coverage.score(row, ranks)) }
-  claim if result is some(best) {
+  spec had_bounds = (old self).has_bounds(coverage, links, ranks)
+  claim if had_bounds { @has_bounds(coverage, links, ranks) }
+  claim if had_bounds and result is some(best) {
     every number, row in links {
       if (old self).has(number) and not coverage.covers(row) {
         beats(best, coverage.score(links[best], ranks), number, coverage.score(row, ranks))
@@ -135,7 +144,7 @@ pub fn Candidates.take_best(
 
   while @heap.pop(is_better) is some(top) {
     invariant is_heap(@heap.items(), is_better)
-    invariant every number, row in links { @is_at_least(number, coverage.score(row, ranks)) }
+    invariant if had_bounds { @has_bounds(coverage, links, ranks) }
     invariant every number: Size {
       if @has(number) { (old self).has(number) }
     }
