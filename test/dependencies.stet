@@ -1,5 +1,7 @@
-// Checks that a summary stays quick when each passage lists everything that it depends on.
-import lexrank { Corpus, Passage }
+// Checks that a summary stays quick when each passage lists everything that it depends on, whatever
+// the lists' order and whatever the reason that most passages are refused.
+import lexrank { Corpus, Document, Passage }
+import random
 import tasks
 
 const total = 3_000
@@ -7,14 +9,59 @@ const total = 3_000
 // Reading every list once takes under a tenth of this.
 const limits = tasks.Limits { cpu: :total(3s) }
 
-fn main() {
-  // Each passage depends on all those before it. The second half score best, but don't fit.
-  transcript = List.filled_by(total, position => {
-    tokens = if position < total / 2 { ["a{position}"] } else { ["a{position}", "a{position + 1}"] }
-    Passage { tokens, length: 1, depends_on: List.filled_by(position, earlier => Size(earlier)) }
-  })
+type Order = earliest_first | nearest_first | shuffled
 
-  corpus = Corpus([transcript])
-  extract = tasks.isolated(limits: limits, () => corpus.summarize(total / 2))
-  if extract.length != total / 2 { panic("the first half should be included") }
+// `crowded_out` has room for the whole transcript, until another document takes half of it.
+table Refusal | budget: Size | expected_length: Size {
+  too_long    | total / 2    | total / 2
+  crowded_out | total        | total
+  too_similar | total        | 1
+}
+
+// Each passage depends on all those before it. Those that score best are the ones to be refused.
+fn transcript(order: Order, refusal: Refusal) -> Document {
+  var rng = random.new(1)
+  List.filled_by(total, position => {
+    var depends_on = List.filled_by(position, earlier => Size(earlier))
+    match order {
+      :earliest_first => {}
+      :nearest_first => depends_on.reverse()
+      :shuffled => rng.shuffle(edit depends_on)
+    }
+
+    // Neighbors that share one token in three are linked. With two in three, they're too similar.
+    tokens: List<Text> = match refusal {
+      :too_similar => ["a{position}", "a{position + 1}", "a{position + 2}"]
+      _ if position >= total / 2 => ["a{position}", "a{position + 1}", "b{position}"]
+      else => ["a{position}"]
+    }
+
+    Passage { tokens, length: 1, depends_on }
+  })
+}
+
+fn is_quick(order: Order, refusal: Refusal) -> Bool {
+  var documents: List<Document> = [transcript(order, refusal)]
+  if refusal is :crowded_out {
+    documents.push(List.filled(10, Passage { tokens: ["headline"], length: total / 2 }))
+  }
+
+  corpus = Corpus(documents)
+  start = Clock.monotonic()
+  extract = tasks.isolated(
+    limits: limits,
+    () => corpus.summarize(refusal.budget),
+  ) catch tasks.StopReport(_) {
+    Console.print("{order.name}, {refusal.name}: too slow")
+    return false
+  }
+
+  Console.print("{order.name}, {refusal.name}: {Clock.monotonic() - start}")
+  if extract.length != refusal.expected_length { panic("the extract's length is {extract.length}") }
+  true
+}
+
+fn main() -> u8 {
+  slow_cases = Order.all.sum(order => Refusal.all.count(refusal => not is_quick(order, refusal)))
+  if slow_cases == 0 { 0 } else { 1 }
 }
