@@ -55,7 +55,7 @@ An `Extract` has the `excerpts` to show, in source order, their total `length`, 
 3. A passage's score is the rank of itself and of those linked to it, each weighted by how much better it resembles them than anything chosen or read does.
 4. The best passage that fits with its dependencies is chosen, and scores are discounted again, until nothing more can be added. This is greedy, so another set of passages may fill the budget better.
 
-Building a corpus takes time in proportion to the square of the number of passages, and 8 bytes for each link in each direction. On synthetic prose, 10,000 passages took 0.2 s, and 50,000 took 4 s. A summary then took at most about a tenth of that, so keep the corpus if you want several. The worst cases at scale are passages that are all alike (800 MB for 10,000) and one unbroken chain of dependencies (8 s for a summary of 50,000).
+Building a corpus takes time in proportion to the square of the number of passages, and 8 bytes for each link in each direction. On synthetic prose, 10,000 passages took 0.2 s, and 50,000 took 4 s. A summary then took at most about a tenth of that, so keep the corpus if you want several. If most passages are linked to each other, a summary can take longer than the corpus did, and 10,000 passages need 800 MB. A long chain of dependencies is followed as far as the budget reaches, for each passage on it. For one of 50,000, a summary took 0.1 s with room for 100 passages, and 19 s with room for 25,000.
 
 ## What's proved
 The proofs take the similarities and ranks as they're computed, and cover what's done with them. The claims are in lexrank.stet, and the terms that they use are in terms.stet.
@@ -79,7 +79,7 @@ For every call of `summarize` that returns:
 - That the ranks are LexRank's, that they add up to 1, and that `rank` returns the right one.
 - That a call returns, and how long it takes.
 
-Generated documents and options are checked against a slow, plain model (tests/), for the similarities, ranks and near-duplicates, and for each turn of an extract. test/many_reports.stet runs fifty reports of 200 passages each, and test/imported.sh runs the example above in a program of its own.
+Generated documents and options are checked against a slow, plain model (tests/), for the similarities, ranks and near-duplicates, and for each turn of an extract. test/many_reports.stet runs fifty reports of 200 passages each, test/dependencies.stet times passages that list everything they depend on, and test/imported.sh runs the example above in a program of its own.
 
 ## What's checked at run time
 Each link's similarity and each rank is checked to lie between 0 and 1, which the proofs rely on. Indexes and sums are checked where they aren't proved. An option outside 0 to 1, a negative length or budget, or a place that doesn't exist is the caller's mistake, and panics.

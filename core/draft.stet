@@ -78,8 +78,7 @@ pub fn Draft.offer(
   }
 
   if @has(place) or near_duplicates.any(other => @has(other)) { return none }
-  needed = try @needed_for(documents, place)
-  if near_duplicates.any(other => needed.has(other)) { return none }
+  needed = try @needed_for(documents, place, Set.of(near_duplicates))
   @include(documents, needed.keys())
   prove every each: Place { @has(each) == ((old self).has(each) or needed.has(each)) }
   prove if (old self).is_sound(documents) {
@@ -118,14 +117,17 @@ fn Draft.include(edit self, documents: [Document], places: [Place]) {
 }
 
 // Finds a passage and those that it depends on, directly or not, which aren't in yet. It returns
-// none as soon as they overrun the budget, so a long chain is only followed as far as could fit.
-fn Draft.needed_for(self, documents: [Document], place: Place) -> Set<Place>? {
+// none as soon as they overrun the budget or one of them is barred.
+//
+// All that's been found is checked before any more dependencies are followed. So a passage that
+// lists everything it depends on is refused from its own list, without reading all of theirs.
+fn Draft.needed_for(self, documents: [Document], place: Place, barred: Set<Place>) -> Set<Place>? {
   claim if result is some(needed) {
     needed.has(place) and total_length(documents, needed.keys()) <= @budget - @length
   }
 
   claim if result is some(needed) {
-    every each in needed { each == place or not @has(each) }
+    every each in needed { (each == place or not @has(each)) and not barred.has(each) }
   }
 
   claim if result is some(needed) {
@@ -143,14 +145,17 @@ fn Draft.needed_for(self, documents: [Document], place: Place) -> Set<Place>? {
       and not @has(place)
       and result is none {
     @lacks_room_for(documents, place)
+      or any other in barred { other == place or needs(documents, place, other) }
   }
 
-  var needed = Set.of([place]), next = 0, room = @budget - @length
-  while next < needed.size {
-    invariant 0 <= next <= needed.size and needed.has(place) and (next == 0 or room >= 0)
-    invariant room == @budget - @length - total_length(documents, needed.keys()[..next])
+  var needed = Set.of([place]), checked = 0, followed = 0, room = @budget - @length
+  while followed < needed.size {
+    invariant 0 <= followed <= checked <= needed.size and needed.has(place)
+    invariant checked == 0 or room >= 0
+    invariant room == @budget - @length - total_length(documents, needed.keys()[..checked])
     invariant every each in needed { each == place or not @has(each) }
-    invariant every each in needed.keys()[..next] {
+    invariant every each in needed.keys()[..checked] { not barred.has(each) }
+    invariant every each in needed.keys()[..followed] {
       every other in dependencies(documents, each) { @has(other) or needed.has(other) }
     }
 
@@ -158,16 +163,24 @@ fn Draft.needed_for(self, documents: [Document], place: Place) -> Set<Place>? {
       every each in needed { each == place or needs(documents, place, each) }
     }
 
-    current = needed.key_at(next)
-    prove every other in dependencies(documents, current) {
-      if all_point_back(documents) { needs(documents, place, other) }
-    } by {
-      passages.needs_is_transitive(documents, place, current, other)
+    if checked == needed.size {
+      dependent = needed.key_at(followed)
+      prove every other in dependencies(documents, dependent) {
+        if all_point_back(documents) { needs(documents, place, other) }
+      } by {
+        passages.needs_is_transitive(documents, place, dependent, other)
+      }
+
+      @add_dependencies(documents, dependent, edit needed)
+      followed += 1
+      continue
     }
 
+    current = needed.key_at(checked)
+    if barred.has(current) { return none }
     length = documents[current.document][current.passage].length
     if length > room {
-      spec counted = @included.keys() + needed.keys()[..next + 1]
+      spec counted = @included.keys() + needed.keys()[..checked + 1]
       prove every larger: List<Place> {
         if all_point_back(documents) and not @has(place) and @grows_into(documents, place, larger) {
           total_length(documents, counted) <= total_length(documents, larger)
@@ -180,8 +193,7 @@ fn Draft.needed_for(self, documents: [Document], place: Place) -> Set<Place>? {
     }
 
     room -= length
-    @add_dependencies(documents, current, edit needed)
-    next += 1
+    checked += 1
   }
 
   needed

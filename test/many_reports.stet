@@ -22,6 +22,20 @@ fn report(edit rng: random.Rng) -> Document {
   })
 }
 
+// Each passage depends on the one before, and the second half are the most attractive. They don't
+// fit, which takes a long walk to find out, unless they're also too similar to their neighbors.
+fn chain(size: Size, is_repetitive: Bool) -> Document {
+  List.filled_by(size, position => {
+    var tokens: List<Text> = ["a{position}"]
+    if position >= size / 2 {
+      tokens.push("a{position + 1}")
+      if not is_repetitive { tokens.push("b{position}") }
+    }
+
+    Passage { tokens, length: 1, depends_on: if position == 0 { [] } else { [position - 1] } }
+  })
+}
+
 fn timed_summary(title: Str, take documents: List<Document>, budget: Size) -> Extract {
   start = Clock.monotonic()
   corpus = Corpus(documents)
@@ -58,15 +72,11 @@ fn main() {
   whole = timed_summary("no real budget", reports, 1 << 40)
   check(whole.excerpts.size > total / 2, "most passages are included")
 
-  // Each passage depends on the one before, and the last are the most attractive.
-  chain = List.filled_by(total, position => {
-    depends_on: List<Size> = if position == 0 { [] } else { [position - 1] }
-    tokens = if position < total / 2 { ["a{position}"] } else { ["a{position}", "a{position + 1}"] }
-    Passage { tokens, length: 1, depends_on }
-  })
-
-  chained = timed_summary("one long chain", [chain], total / 2)
-  check(chained.excerpts.size == total / 2, "the first half of the chain is included")
+  for is_repetitive in [true, false] {
+    title = if is_repetitive { "one repetitive chain" } else { "one long chain" }
+    chained = timed_summary(title, [chain(total, is_repetitive)], total / 2)
+    check(chained.excerpts.size == total / 2, "the first half of the chain is included")
+  }
 
   copies = List.filled(total / 5, Passage { tokens: ["same"], length: 1 })
   check(timed_summary("all copies", [copies], total).choices.size == 1, "one copy is chosen")
