@@ -1,8 +1,10 @@
 # Notes
 
 ## Open questions about the spec
-- **Should each document have an equal say?** Today each passage has, as in the LexRank paper. So a long or repetitive report counts for more than a short one.
-- **Should a passage that's close to something already read be barred?** The spec bars only what's too similar to the extract, and says to discount what was read. So it's only discounted, and can be chosen once better passages run out. It may be the one that corrects a figure.
+- **Should a token weigh less for being in most of the reports?** Today it does, as in TF-IDF, since that's how stop words fade. But so does a story that fills most of the passages, and it can be left out (README.md, "Where it chooses badly"). Judging rarity against 10,000 unrelated passages, and not 100, brings such stories back, but then filler wins at fifty reports of 100 passages with stop words. Or the caller could supply the weights, from a larger body of text, as the LexRank paper does.
+- **Should the level of chance rise with the size of the corpus?** Today it's 0.1, and in a large corpus enough chance resemblances pass it to outweigh a story. At 0.3 the stories lead even at fifty reports of 800 passages with stop words, but a loose paraphrase counts for nothing, and a story that a few reports tell closely beats one that all tell loosely. It could be an option.
+- **Should each document have an equal say?** Today each passage has, as in the LexRank paper. So a long or repetitive report counts for more than a short one, and a footer that one report has 51 times beats a sentence that all of fifty have.
+- **Should a passage that's close to something already read be barred?** The spec bars only what's too similar to the extract, and says to discount what was read. So it's only discounted, since it may be the one that corrects a figure. But it can still come first: if fifty reports have a sentence that was read with one word more, it beats an unread story that ten tell.
 - **Can a passage depend on one in another document?** Today it can't. A caller who needs that can pass the two as one document, which changes no score.
 
 ## Rules that must always hold

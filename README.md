@@ -57,6 +57,11 @@ An `Extract` has the `excerpts` to show, in source order, their total `length`, 
 
 Building a corpus takes time in proportion to the square of the number of passages, and 8 bytes for each link in each direction. On synthetic prose, 10,000 passages took 0.2 s, and 50,000 took 4 s. A summary then took at most about a tenth of that, so keep the corpus if you want several. If most passages are linked to each other, a summary can take longer than the corpus did, and 10,000 passages need 800 MB. A long chain of dependencies is followed as far as the budget reaches, for each passage on it. For one of 50,000, a summary took 0.1 s with room for 100 passages, and 19 s with room for 25,000.
 
+## Where it chooses badly
+- **Short reports that nearly all say the same.** Their common words weigh as little as stop words, so what differs decides. Of fifty reports of three passages each, a story that all told in half the same words was left out for one that three told. And 200 sentences that differed in one token of eleven weren't even linked, so several were chosen. It helps to drop tokens such as ids and timestamps.
+- **Very large corpora.** Chance resemblances add up, so a passage of common words can beat a story, and stand for hundreds that it has little to do with. On fifty synthetic reports with their stop words, stories led at 200 passages each, and filler at 400. Without the fifty commonest words, stories led at 800, and filler at 2,000.
+- **Boilerplate.** Every copy of a passage counts, even within one document, so drop headers and footers.
+
 ## What's proved
 The proofs take the similarities and ranks as they're computed, and cover what's done with them. The claims are in lexrank.stet, and the terms that they use are in terms.stet.
 
@@ -82,4 +87,4 @@ For every call of `summarize` that returns:
 Generated documents and options are checked against a slow, plain model (tests/), for the similarities, ranks and near-duplicates, and for each turn of an extract. test/many_reports.stet runs fifty reports of 200 passages each, test/dependencies.stet times passages that list everything they depend on, and test/imported.sh runs the example above in a program of its own.
 
 ## What's checked at run time
-Each link's similarity and each rank is checked to lie between 0 and 1, which the proofs rely on. Indexes and sums are checked where they aren't proved. An option outside 0 to 1, a negative length or budget, or a place that doesn't exist is the caller's mistake, and panics.
+Each link's similarity and each rank is checked to lie between 0 and 1, which the proofs rely on. Indexes and sums are checked where they aren't proved. An option outside 0 to 1, a length or budget that's negative or above 2^56, or a place that doesn't exist is the caller's mistake, and panics.
