@@ -11,12 +11,15 @@ import ./core/draft as drafts { Draft }
 import ./core/numbering as numberings { Numbering }
 import ./core/passages { all_point_back, exists, in_source_order, needs, tokens_at, total_length }
 import ./core/similarity { Index, Link, beats, is_row, meets }
+import ./core/weights as weighing
 
 pub type Passage = passages.Passage
 pub type Document = passages.Document
 pub type Place = passages.Place
 pub type BadDependency = passages.BadDependency
 pub type Excerpt = drafts.Excerpt
+pub type Weight = weighing.Weight
+pub type Weights = weighing.Weights
 
 // The cosine of two passages' TF-IDF vectors. It's 0 if they have no token in common, and 1 if they
 // have the same tokens in the same proportions.

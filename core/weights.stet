@@ -1,0 +1,14 @@
+// The caller's own weights for tokens.
+
+// Within this range, no square or product of two weights overflows or rounds to 0.
+pub type Weight = F64 where it == 0.0 or 0.000001 <= it <= 1_000_000.0
+
+// How much each token counts toward a similarity. One that weighs 0 is ignored. With no table, as
+// in `Weights {}`, all tokens weigh the same.
+pub data Weights {
+  tokens: Map<Text, Weight> = Map(),
+  // The weight of every token that isn't in the table.
+  others: Weight = 1.0,
+}
+
+pub fn Weights.of(self, token: Str) -> Weight { @tokens.get(token) else @others }
