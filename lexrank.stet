@@ -32,6 +32,9 @@ pub data Options {
   // A passage isn't chosen if it's at least this similar to one in the extract. Such passages are
   // linked even if `linked` is higher.
   too_similar: Similarity = 0.5,
+  // Your own weights for tokens, in place of their rarity among the passages. They apply to what
+  // was already read too.
+  weights: Weights? = none,
 }
 
 pub data Extract {
