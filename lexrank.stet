@@ -11,7 +11,7 @@ import ./core/draft as drafts { Draft }
 import ./core/numbering as numberings { Numbering }
 import ./core/passages { all_point_back, exists, in_source_order, needs, tokens_at, total_length }
 import ./core/similarity { Index, Link, beats, is_row, meets }
-import ./core/weights as weighing
+import ./core/weights as weighing { is_blank }
 
 pub type Passage = passages.Passage
 pub type Document = passages.Document
@@ -185,7 +185,8 @@ pub fn Corpus.summarize(self, budget: Size, already_read: [List<Text>] = []) -> 
 
   // The rest are harms that must never happen, whatever the rules above say.
 
-  // No choice is a passage with no tokens, or repeats word for word what the reader has seen.
+  // No choice is a passage with no tokens, or with only tokens that weigh 0, and none repeats word
+  // for word what the reader has seen.
   claim every turn, choice in result.choices {
     @is_new(already_read, result.choices[..turn], choice.place)
   }

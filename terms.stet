@@ -204,16 +204,19 @@ spec fn Corpus.could_choose(
     and @adds_something(already_read, choices, place)
 }
 
-// The passage has tokens, and they aren't just those of one that was read or brought in.
+// The passage has a token that isn't ignored, and its tokens aren't just those of one that was read
+// or brought in.
 spec fn Corpus.is_new(self, already_read: [List<Text>], choices: [Choice], place: Place) -> Bool {
   tokens = tokens_at(@documents, place)
-  not tokens.is_empty() and already_read.all(seen => seen != tokens) and every other: Place {
-    if brings(choices, other) { tokens_at(@documents, other) != tokens }
-  }
+  not is_blank(tokens, @options.weights)
+    and already_read.all(seen => seen != tokens)
+    and every other: Place {
+      if brings(choices, other) { tokens_at(@documents, other) != tokens }
+    }
 }
 
 // The passage depends on nothing, and is within the budget. It's also fully like itself, which is
-// true of any passage that has tokens, though that's only tested.
+// true of any passage that isn't blank, though that's only tested.
 spec fn Corpus.fits_alone(self, budget: Size, place: Place) -> Bool {
   if not exists(@documents, place) { return false }
   passage = @documents[place.document][place.passage]

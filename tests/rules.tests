@@ -1,8 +1,10 @@
 // Replays each extract, a choice at a time, against a plain statement of the rules in NOTES.md.
 import random
-import ../lexrank { Corpus, Document, Extract, Options, Passage, Place }
+import ../lexrank { Corpus, Document, Extract, Options, Passage, Place, Weights }
 import ./model
-import ./samples { Sentences, Sketches, at, documents_of, places_in, tokens_of_each }
+import ./samples {
+  Heft, Hefts, Sentences, Sketches, at, documents_of, places_in, tokens_of_each, weights_of,
+}
 
 // The options, as the model's F64s.
 data Limits { linked: F64, too_similar: F64 }
@@ -23,6 +25,7 @@ fn World.new(
   budget: Size,
   already_read: [List<Text>],
   limits: Limits,
+  weights: Weights?,
 ) -> World {
   passages = documents.flat_map(document => document)
   corpus = passages.map(passage => passage.tokens)
@@ -32,10 +35,12 @@ fn World.new(
     passages,
     budget,
     too_similar: limits.too_similar,
-    ranks: model.ranks(corpus, linked),
-    similarities: corpus.map(a => corpus.map(b => model.linked_similarity(a, b, corpus, linked))),
+    ranks: model.ranks(corpus, linked, weights),
+    similarities: corpus.map(
+      a => corpus.map(b => model.linked_similarity(a, b, corpus, linked, weights))
+    ),
     read_similarities: already_read.map(a => {
-      corpus.map(b => model.linked_similarity(a, b, corpus, linked))
+      corpus.map(b => model.linked_similarity(a, b, corpus, linked, weights))
     }),
   }
 }
@@ -74,7 +79,7 @@ fn World.gain(self, included: [Int], choice: Int) -> F64 {
   seen = @read_similarities + included.map(number => @similarities[number])
   var gain = 0.0
   for number, rank in @ranks {
-    var covered = 0.1
+    var covered = model.rounded(0.1)
     for row in seen { covered = max(covered, row[number]) }
     gain += rank * max(@similarities[choice][number] - covered, 0.0)
   }
@@ -144,10 +149,16 @@ fn World.check_extract(self, extract: Extract) {
   }
 }
 
-fn check_rules(documents: [Document], budget: Size, already_read: [List<Text>], limits: Limits) {
-  options = Options { linked: F32(limits.linked), too_similar: F32(limits.too_similar) }
+fn check_rules(
+  documents: [Document],
+  budget: Size,
+  already_read: [List<Text>],
+  limits: Limits,
+  weights: Weights? = none,
+) {
+  options = Options { linked: F32(limits.linked), too_similar: F32(limits.too_similar), weights }
   corpus = Corpus(documents, options)
-  world = World(documents, budget, already_read, limits)
+  world = World(documents, budget, already_read, limits, weights)
   world.check_corpus(corpus)
   world.check_extract(corpus.summarize(budget, already_read))
 }
@@ -174,14 +185,26 @@ test "small extracts keep the rules, whatever the options" (
   check_rules(documents_of(sketches), budget, already_read, limits)
 }
 
+test "small extracts keep the rules, whatever the weights" (
+  sketches: Sketches,
+  budget: Budget,
+  seen: Sentences,
+  linked: Tenths,
+  too_similar: Tenths,
+  hefts: Hefts,
+) {
+  already_read = tokens_of_each(seen).first_items(each(0, 2))
+  limits = Limits { linked: F64(linked) / 10.0, too_similar: F64(too_similar) / 10.0 }
+  check_rules(documents_of(sketches), budget, already_read, limits, weights_of(hefts))
+}
+
 // Low-numbered words are the commoner ones.
 fn random_tokens(edit rng: random.Rng) -> List<Text> {
   List.filled_by(1 + rng.below(6), _ => "w{rng.below(1 + rng.below(40))}")
 }
 
-test "extracts of fuller documents keep the rules" {
-  var rng = random.new(each(1, 2, 3, 4, 5, 6))
-  documents = List.filled_by(4, _ => List.filled_by(10, position => {
+fn random_documents(edit rng: random.Rng) -> List<Document> {
+  List.filled_by(4, _ => List.filled_by(10, position => {
     depends_on: List<Size> = if position > 0 and rng.below(3) == 0 {
       [rng.below(position)]
     } else {
@@ -190,10 +213,24 @@ test "extracts of fuller documents keep the rules" {
 
     Passage { tokens: random_tokens(edit rng), length: 1 + rng.below(9), depends_on }
   }))
+}
 
+test "extracts of fuller documents keep the rules" {
+  var rng = random.new(each(1, 2, 3, 4, 5, 6))
+  documents = random_documents(edit rng)
   already_read = List.filled_by(rng.below(3), _ => random_tokens(edit rng))
   limits = Limits { linked: each(0.0, 0.1, 0.3, 0.8), too_similar: 0.5 }
   check_rules(documents, each(30, 1000), already_read, limits)
+}
+
+test "extracts of fuller documents keep the rules, with weights from all over the range" {
+  var rng = random.new(each(1, 2, 3))
+  documents = random_documents(edit rng)
+  already_read = List.filled_by(3, _ => random_tokens(edit rng))
+  listed = List.filled_by(20, number => ("w{number}", Heft.all[rng.below(Heft.all.size)].weight))
+  weights = Weights { tokens: Map.of_pairs(listed), others: each(0.0, 1.0) }
+  limits = Limits { linked: each(0.0, 0.1), too_similar: each(0.5, 1.0) }
+  check_rules(documents, 100, already_read, limits, weights)
 }
 
 test "extracts of long, repetitive or barely linked passages keep the rules" {

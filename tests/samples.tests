@@ -1,5 +1,5 @@
 // Helpers that make passages for tests.
-import ../lexrank { Document, Passage, Place }
+import ../lexrank { Document, Passage, Place, Weight, Weights }
 
 pub fn tokenize(sentence: Str) -> List<Text> { sentence.words().map(word => "{word}") }
 
@@ -12,6 +12,25 @@ pub fn tokens_of(sentence: Sentence) -> List<Text> { sentence.map(word => "{word
 
 pub fn tokens_of_each(sentences: Sentences) -> List<List<Text>> {
   sentences.map(sentence => tokens_of(sentence))
+}
+
+// Weights to be generated. There are few, so that ties are common, and they span the whole range.
+pub table Heft | weight: Weight {
+  ignored      | 0.0
+  least        | 0.000001
+  light        | 0.7
+  plain        | 1.0
+  heavy        | 3.0
+  most         | 1_000_000.0
+}
+
+pub data Hefts { listed: List<(Word, Heft)>, others: Heft }
+
+pub fn weights_of(hefts: Hefts) -> Weights {
+  Weights {
+    tokens: Map.of(hefts.listed, ((word, heft)) => ("{word.name}", heft.weight)),
+    others: hefts.others.weight,
+  }
 }
 
 // A passage whose length is its count of words.
