@@ -21,8 +21,9 @@ pub type Excerpt = drafts.Excerpt
 pub type Weight = weighing.Weight
 pub type Weights = weighing.Weights
 
-// The cosine of two passages' TF-IDF vectors. It's 0 if they have no token in common, and 1 if they
-// have the same tokens in the same proportions.
+// The cosine of two passages' vectors of token weights, which are TF-IDF unless you give your own.
+// It's 0 if they have no token in common, and 1 if they have the same tokens in the same
+// proportions. Tokens that weigh 0 don't count.
 pub type Similarity = F32 where 0.0 <= it <= 1.0
 
 pub data Options {
@@ -70,6 +71,7 @@ pub type Corpus {
 }
   claim all_point_back(@documents)
   claim every place: Place { @numbering.places.has(place) == exists(@documents, place) }
+  claim identical(@index.weights, @options.weights)
   claim @index.passage_count == @links.size == @ranks.size == @numbering.places.size
   claim every number, place in @numbering.places {
     @index.are_links(@links[number], tokens_at(@documents, place), @options.link_threshold())
@@ -84,18 +86,18 @@ pub fn Corpus.new(take documents: List<Document>, options: Options = Options {})
     result.documents == old documents and identical(result.options, options)
   }
 
-  // Similarity is measured against just these documents' passages.
+  // Similarity is measured against just these documents' passages, with the caller's weights.
   claim if succeeds {
     identical(
       result.index,
-      Index(result.numbering.places.map(place => tokens_at(old documents, place))),
+      Index(result.numbering.places.map(place => tokens_at(old documents, place)), options.weights),
     )
   }
 
   passages.check_dependencies(documents)
   numbering = Numbering(documents)
   tokens = numbering.places.map(place => documents[place.document][place.passage].tokens[..])
-  index = Index(tokens)
+  index = Index(tokens, options.weights)
   links = tokens.map(each => index.links(each, options.link_threshold()))
   ranks = centrality.ranks(links)
   Corpus { documents, options, numbering, index, links, ranks }

@@ -1,4 +1,7 @@
-// Measures how alike passages are, as the cosine of their TF-IDF vectors.
+// Measures how alike passages are, as the cosine of their vectors of token weights. A token's
+// weight in a passage is its count times the caller's weight for it, or else times its rarity, as
+// in TF-IDF.
+import ./weights as weighing { Weights, is_blank }
 
 // Rarity is judged as if this many unrelated passages had been supplied too. Otherwise a token that
 // every passage has would weigh nothing, and two copies of a sentence with nothing else beside them
@@ -19,21 +22,29 @@ data Posting { passage: u32, weight: F64 }
 // An inverted index, so that a passage is only compared with those that share a token with it.
 pub type Index {
   pub readonly passage_count: Size,
-  terms: Map<Text, Size>,         // Gives each distinct token a number, which is called a term.
-  rarities: List<F64>,            // For each term, its inverse document frequency.
-  postings: List<List<Posting>>,  // For each term, the passages that have it.
+  pub readonly weights: Weights?,  // If there are any, they replace the rarities.
+  terms: Map<Text, Size>,          // Gives each distinct token a number, which is called a term.
+  rarities: List<F64>,             // For each term, its inverse document frequency.
+  postings: List<List<Posting>>,   // For each term, the passages that have it.
 }
 
 // Indexes passages by their tokens, and numbers them in the order given.
-pub fn Index.new(passages: [[Text]]) -> Index {
-  claim result.passage_count == passages.size
+pub fn Index.new(passages: [[Text]], take weights: Weights? = none) -> Index {
+  claim result.passage_count == passages.size and identical(result.weights, old weights)
 
   var frequencies = Map<Text, Int>()
   for tokens in passages {
     for token, _ in count_tokens(tokens) { frequencies.increment(token) }
   }
 
-  var index = Index { passage_count: passages.size, terms: Map(), rarities: [], postings: [] }
+  var index = Index {
+    passage_count: passages.size,
+    weights,
+    terms: Map(),
+    rarities: [],
+    postings: [],
+  }
+
   for token, frequency in frequencies {
     index.terms[token] = index.rarities.size
     index.rarities.push(rarity(frequency, passages.size))
@@ -50,7 +61,7 @@ pub fn Index.new(passages: [[Text]]) -> Index {
 }
 
 // Returns a passage's links to the indexed passages that are at least `threshold` similar to it. A
-// passage that was itself indexed is linked to itself, unless it has no tokens.
+// passage that was itself indexed is linked to itself, unless it's blank.
 pub fn Index.links(self, tokens: [Text], threshold: F32) -> List<Link> {
   claim @are_links(result, tokens, threshold)
 
@@ -82,7 +93,7 @@ pub fn Index.links(self, tokens: [Text], threshold: F32) -> List<Link> {
 // How similar some tokens are to the indexed passage with this number. Claims take this as given,
 // since the arithmetic in `cosines` is only tested.
 pub spec fn Index.similarity(self, tokens: [Text], number: Int) -> F32 {
-  claim if tokens.is_empty() { result == 0.0 }
+  claim if is_blank(tokens, @weights) { result == 0.0 }
 
   // A type's claim can only call code that may panic by asking whether it returns.
   if @cosines(tokens) returns cosines { return F32(cosines.get(number) else 0.0) }
@@ -121,7 +132,7 @@ pub spec fn Index.are_links(self, links: [Link], tokens: [Text], threshold: F32)
 
 fn Index.cosines(self, tokens: [Text]) -> List<F64> {
   claim result.size == @passage_count
-  claim if tokens.is_empty() { result.all(cosine => cosine == 0.0) }
+  claim if is_blank(tokens, @weights) { result.all(cosine => cosine == 0.0) }
 
   var cosines = List.filled(@passage_count, 0.0)
   for (term, weight) in @unit_vector(tokens) {
@@ -133,17 +144,25 @@ fn Index.cosines(self, tokens: [Text]) -> List<F64> {
 
 // Returns the weight of each term in a passage. A token that isn't in the index has no term, but
 // still counts toward the vector's length, since it makes the passage less like any indexed one.
+//
+// Tokens that weigh 0 are left out, so a length of 0 is never divided by.
 fn Index.unit_vector(self, tokens: [Text]) -> List<(Size, F64)> {
   var weights = List<(Size, F64)>(), squares = 0.0
   for token, count in count_tokens(tokens) {
     term = @terms.get(token)
-    weight = F64(count)
-      * if term is some(known) { @rarities[known] } else { rarity(0, @passage_count) }
+    weight = F64(count) * @weight(token, term)
+    if weight == 0.0 { continue }
     squares += weight * weight
     if term is some(known) { weights.push((known, weight)) }
   }
 
   weights.map(((term, weight)) => (term, weight / squares.sqrt()))
+}
+
+// The weight of one occurrence of a token, given its term if it has one.
+fn Index.weight(self, token: Str, term: Size?) -> F64 {
+  if @weights is some(given) { return given.of(token) }
+  if term is some(known) { @rarities[known] } else { rarity(0, @passage_count) }
 }
 
 // The inverse document frequency of a token that `frequency` of the passages have.

@@ -159,7 +159,7 @@ proof fn settled_is_not_chosen(
   }
 }
 
-// A copy has the same links as its original, and a passage with no tokens has none.
+// A copy has the same links as its original, and a blank passage has none.
 proof fn what_adds_is_new(
   corpus: Corpus,
   already_read: [List<Text>],

@@ -89,7 +89,7 @@ test "a near-duplicate is left out, however much room there is" {
 }
 
 test "the defaults are the ones in the README" {
-  expect Options {} == Options { linked: 0.1, too_similar: 0.5 }
+  expect Options {} == Options { linked: 0.1, too_similar: 0.5, weights: none }
 }
 
 test "a similarity that equals the limit is too similar" {

@@ -1,9 +1,14 @@
 import sim
 import tasks
-import ../lexrank { Corpus, Document, Extract, Options, Passage, Place, Weights }
+import ../lexrank { Choice, Corpus, Document, Extract, Options, Passage, Place, Weight, Weights }
 import ./samples { at, tokenize }
 
 fn equal_weights() -> Options { Options { weights: Weights {} } }
+
+// Tokens that aren't listed weigh 1.
+fn weighing(take listed: List<(Text, Weight)>) -> Options {
+  Options { weights: Weights { tokens: Map.of_pairs(listed) } }
+}
 
 // Every passage here has length 1.
 fn report(texts: [Text]) -> Document {
@@ -44,6 +49,40 @@ test "with equal weights, a sentence that was read with one word more gives way 
   already_read = [tokenize(opening + "today")]
   expect chosen(Corpus(reports).summarize(1, already_read)) == [at(0, 0)]
   expect standing(Corpus(reports, equal_weights()).summarize(1, already_read)) == [(at(0, 1), 9)]
+}
+
+test "a passage whose tokens all weigh 0 is never chosen, but comes in whole as context" {
+  stop_words = Passage { tokens: ["the", "of"], length: 1 }
+  story = Passage { tokens: ["dam", "broke"], length: 1, depends_on: [0] }
+  corpus = Corpus([[stop_words, story], [stop_words]], weighing([("the", 0.0), ("of", 0.0)]))
+  extract = corpus.summarize(10)
+  expect extract.choices == [Choice { place: at(0, 1), context: [at(0, 0)], stands_for: [] }]
+  expect extract.excerpts.map(excerpt => excerpt.passage) == [stop_words, story]
+  expect extract.length == 2
+  expect corpus.near_duplicates(at(0, 0)) == []
+}
+
+test "a given weight stays as it is, however many passages have the token" {
+  others = report(List.filled_by(200, n => "a own{n}"))
+  documents = [report(["a b", "a c"]), others].first_items(each(1, 2))
+  options = weighing([("a", 3.0)])  // Each pair's cosine is 0.9.
+  expect Corpus(documents, Options { ..options, too_similar: 0.89 })
+    .near_duplicates(at(0, 0))
+    .has(at(0, 1))
+  expect Corpus(documents, Options { ..options, too_similar: 0.91 }).near_duplicates(at(0, 0)) == []
+}
+
+test "weights apply to what was read, even to a token that no document has" {
+  documents = [report(["a b"])]
+  already_read = [tokenize("a b q")]
+  expect Corpus(documents, weighing([("q", 0.0)])).summarize(1, already_read).excerpts == []
+  expect chosen(Corpus(documents, equal_weights()).summarize(1, already_read)) == [at(0, 0)]
+}
+
+test "if every token weighs 0, the extract is empty" {
+  corpus =
+    Corpus([report(["a b", "a b", "c"])], Options { weights: Weights { others: each(0.0, -0.0) } })
+  expect corpus.summarize(each(0, 1, 1 << 56)) == Extract { excerpts: [], choices: [], length: 0 }
 }
 
 fn with_weight(weight: F64, in_table: Bool) -> Weights {
