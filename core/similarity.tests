@@ -1,5 +1,5 @@
 import ../tests/model
-import ../tests/samples { Sentences, tokenize }
+import ../tests/samples { Hefts, Sentence, Sentences, tokenize, weights_of }
 
 fn links_of(query: Str, sentences: [Str], threshold: F32 = 0.0) -> List<Link> {
   passages = sentences.map(sentence => tokenize(sentence))
@@ -68,4 +68,40 @@ test "a token that thousands of passages share links every one of them" {
   expected = model.linked_similarity(["dam"], passages[0], passages, 0.0)
   expect links.size == passages.size
   expect links.all(link => F64(link.strength).is_near(expected, 1e-9))
+}
+
+// How alike `query` is to the last of the passages.
+fn likeness_to_last(query: [Text], passages: [List<Text>], weights: Weights) -> F32 {
+  links = Index.new(passages.map(tokens => tokens[..]), weights).links(query, 0.0)
+  links.first_where(link => link.to == passages.size - 1)?.strength else 0.0
+}
+
+test "with weights, no other passage changes how alike two are" (
+  a: Sentence,
+  b: Sentence,
+  others: Sentences,
+  hefts: Hefts,
+) {
+  (first, second, weights) = (samples.tokens_of(a), samples.tokens_of(b), weights_of(hefts))
+  alone = likeness_to_last(first, [second], weights)
+  expect likeness_to_last(first, samples.tokens_of_each(others) + [second], weights) == alone
+  expect likeness_to_last(second, samples.tokens_of_each(others) + [first], weights) == alone
+  expect F64(alone) == model.linked_similarity(first, second, [], 0.0, weights)
+}
+
+test "with weights, a passage is fully like itself unless all its tokens weigh 0" (
+  sentence: Sentence,
+  hefts: Hefts,
+) {
+  (tokens, weights) = (samples.tokens_of(sentence), weights_of(hefts))
+  expected: F32 = if tokens.any(token => weights.of(token) > 0.0) { 1.0 } else { 0.0 }
+  expect likeness_to_last(tokens, [tokens], weights) == expected
+}
+
+test "the lightest token still links two long passages of the heaviest" {
+  weights = Weights { tokens: Map.of_pairs([("the", 0.000001)]), others: 1_000_000.0 }
+  first: List<Text> = List.filled(100_000, "dam") + ["the"]
+  second: List<Text> = List.filled(100_000, "school") + ["the"]
+  expect F64(likeness_to_last(first, [second], weights)).is_near(1e-34, 1e-40)
+  expect likeness_to_last(first, [first], weights) == 1.0
 }
