@@ -147,11 +147,16 @@ fn Index.cosines(self, tokens: [Text]) -> List<F64> {
 //
 // Tokens that weigh 0 are left out, so a length of 0 is never divided by.
 fn Index.unit_vector(self, tokens: [Text]) -> List<(Size, F64)> {
+  claim if is_blank(tokens, @weights) { result.is_empty() }
+
   var weights = List<(Size, F64)>(), squares = 0.0
   for token, count in count_tokens(tokens) {
+    invariant if is_blank(tokens, @weights) { weights.is_empty() }
+
     term = @terms.get(token)
-    weight = F64(count) * @weight(token, term)
-    if weight == 0.0 { continue }
+    weight_of_one = @weight(token, term)
+    if weight_of_one == 0.0 { continue }
+    weight = F64(count) * weight_of_one
     squares += weight * weight
     if term is some(known) { weights.push((known, weight)) }
   }
@@ -171,6 +176,8 @@ fn rarity(frequency: Int, total: Size) -> F64 {
 }
 
 fn count_tokens(tokens: [Text]) -> Map<Str, Int> {
+  claim every token, _ in result { tokens.any(each => each == token) }
+
   var counts = Map<Str, Int>()
   for token in tokens { counts.increment(token) }
   counts
