@@ -1,5 +1,5 @@
 // Summarizes fifty long reports, and a few awkward shapes of input, and prints the time each took.
-import lexrank { Corpus, Document, Extract, Passage, Place }
+import lexrank { Corpus, Document, Extract, Options, Passage, Place }
 import random
 
 const report_count = 50
@@ -10,8 +10,8 @@ const story_count = 5
 fn random_word(edit rng: random.Rng) -> Text { "w{30_000.0.pow(rng.float()).floor()}" }
 
 // A report opens with each story in its own words, and goes on with filler.
-fn report(edit rng: random.Rng) -> Document {
-  List.filled_by(report_size, position => {
+fn report(edit rng: random.Rng, size: Size) -> Document {
+  List.filled_by(size, position => {
     var tokens = List.filled_by(8 + rng.below(12), _ => random_word(edit rng))
     if position < story_count {
       tokens += List.filled_by(12, word => "story{position}.{word}")
@@ -20,6 +20,11 @@ fn report(edit rng: random.Rng) -> Document {
     depends = position > story_count and rng.below(5) == 0
     Passage { length: tokens.size, tokens, depends_on: if depends { [position - 1] } else { [] } }
   })
+}
+
+fn fifty_reports(size: Size) -> List<Document> {
+  var rng = random.new(1)
+  List.filled_by(report_count, _ => report(edit rng, size))
 }
 
 // Each passage depends on the one before, and the second half are the most attractive. They don't
@@ -36,9 +41,14 @@ fn chain(size: Size, is_repetitive: Bool) -> Document {
   })
 }
 
-fn timed_summary(title: Str, take documents: List<Document>, budget: Size) -> Extract {
+fn timed_summary(
+  title: Str,
+  take documents: List<Document>,
+  budget: Size,
+  options: Options = Options {},
+) -> Extract {
   start = Clock.monotonic()
-  corpus = Corpus(documents)
+  corpus = Corpus(documents, options)
   ranked = Clock.monotonic()
   extract = corpus.summarize(budget)
   Console.print("{title}: ranked in {ranked - start}, summarized in {Clock.monotonic() - ranked}")
@@ -58,16 +68,21 @@ fn check(holds: Bool, rule: Str) {
   if not holds { fail Broken { rule } }
 }
 
-fn main() {
-  total = report_size * report_count
-  var rng = random.new(1)
-  reports = List.filled_by(report_count, _ => report(edit rng))
-
-  brief = timed_summary("a brief summary", reports, 200)
+fn check_brief_summary(title: Str, take reports: List<Document>, options: Options) {
+  brief = timed_summary(title, reports, 200, options)
   told = brief.choices.first_items(story_count)
   check(told.map(choice => choice.place.passage).sorted() == [0, 1, 2, 3, 4], "the stories lead")
   check(told.all(choice => choice.stands_for.size >= report_count - 1), "each speaks for all")
   check(brief.length <= 200, "the budget holds")
+}
+
+fn main() {
+  total = report_size * report_count
+  reports = fifty_reports(report_size)
+  check_brief_summary("a brief summary", reports, Options {})
+
+  // At twice the size, filler leads unless `linked` is raised.
+  check_brief_summary("longer reports", fifty_reports(2 * report_size), Options { linked: 0.3 })
 
   whole = timed_summary("no real budget", reports, 1 << 40)
   check(whole.excerpts.size > total / 2, "most passages are included")
