@@ -48,9 +48,45 @@ An `Extract` has the `excerpts` to show, in source order, their total `length`, 
 |-|-|-|
 | `linked` | 0.1 | Passages that are at least this similar are linked. |
 | `too_similar` | 0.5 | A passage isn't chosen if it's at least this similar to one in the extract. |
+| `weights` | none | Your own weights for tokens, in place of their rarity. |
+
+## Weighing tokens yourself
+By default, a token weighs less the more passages have it. That fades stop words, but it also fades a story that nearly every passage tells, and the passages alone can't say which is which. So give your own weights if your reports are short and mostly say the same, if you have better weights from a larger body of text, or if how alike two passages are mustn't depend on the rest.
+
+```stet
+import local/lexrank { Corpus, Document, Options, Passage, Weights }
+
+fn report(text: Str) -> Document {
+  [Passage { text, length: 1, tokens: text.words().map(word => word.lower_ascii()) }]
+}
+
+fn show(title: Str, corpus: Corpus) {
+  choices = corpus.summarize(budget: 3).choices
+  Console.print("{title}, the choices stand for {choices.map(choice => choice.stands_for.size)}")
+}
+
+fn main() {
+  reports = List.filled_by(200, gauge => report("The river is over the dam at gauge {gauge}"))
+  show("By rarity", Corpus(reports))
+
+  // Stop words are ignored, and all other tokens weigh the same.
+  weights = Weights { tokens: Map.of_pairs([("the", 0.0), ("is", 0.0), ("at", 0.0)]), others: 1.0 }
+  show("With weights", Corpus(reports, Options { weights }))
+}
+```
+```text
+By rarity, the choices stand for [0, 0, 0]
+With weights, the choices stand for [199]
+```
+
+- `tokens` is a `Map<Text, Weight>`, and `others` is the weight of every token that isn't in it. They default to an empty table and 1, so `Weights {}` gives equal weights.
+- A token's weight in a passage is its count times your weight. That goes for `already_read` too, even for a token that no document has.
+- A token of weight 0 is ignored. A passage with only such tokens is treated like one with none: it's linked to nothing and never chosen, but can come in as context. Passages come back with all their tokens.
+- A `Weight` is 0, or from 0.000001 to 1,000,000. To test a number first, use `Weight.of(number)`, which is none for any other.
+- Similarities are kept to seven digits. So two passages can count as copies if they differ only in a token that weighs 10,000 times less than one they share.
 
 ## How it chooses
-1. Similarity is the cosine of TF-IDF vectors. Tokens are compared exactly, and results are best if you fold their case and drop stop words.
+1. Similarity is the cosine of TF-IDF vectors, or of vectors of your own weights. Tokens are compared exactly, and results are best if you fold their case and drop stop words.
 2. Ranks come from a random walk over the links, weighted by similarity, with a damping of 0.85.
 3. A passage's score is the rank of itself and of those linked to it, each weighted by how much better it resembles them than anything chosen or read does.
 4. The best passage that fits with its dependencies is chosen, and scores are discounted again, until nothing more can be added. This is greedy, so another set of passages may fill the budget better.
@@ -58,12 +94,20 @@ An `Extract` has the `excerpts` to show, in source order, their total `length`, 
 Building a corpus takes time in proportion to the square of the number of passages, and 8 bytes for each link in each direction. On synthetic prose, 10,000 passages took 0.2 s, and 50,000 took 4 s. A summary then took at most about a tenth of that, so keep the corpus if you want several. If most passages are linked to each other, a summary can take longer than the corpus did, and 10,000 passages need 800 MB. A long chain of dependencies is followed as far as the budget reaches, for each passage on it. For one of 50,000, a summary took 0.1 s with room for 100 passages, and 19 s with room for 25,000.
 
 ## Where it chooses badly
-- **Short reports that nearly all say the same.** Their common words weigh as little as stop words, so what differs decides. Of fifty reports of three passages each, a story that all told in half the same words was left out for one that three told. And 200 sentences that differed in one token of eleven weren't even linked, so several were chosen. It helps to drop tokens such as ids and timestamps.
-- **Very large corpora.** Chance resemblances add up, so a passage of common words can beat a story, and stand for hundreds that it has little to do with. On fifty synthetic reports with their stop words, stories led at 200 passages each, and filler at 400. Without the fifty commonest words, stories led at 800, and filler at 2,000.
-- **Boilerplate.** Every copy of a passage counts, even within one document, so drop headers and footers.
+These were all measured on synthetic reports.
+
+- **Short reports that nearly all say the same.** By default their common words weigh as little as stop words, so what differs decides. Of fifty reports of three passages each, a story that all told in half the same words was left out for one that three told. Of 200 sentences that differed in one token of eleven, several were chosen. And a sentence that all fifty had, and that was read with one word more, came ahead of an unread story.
+  - *Remedy:* give equal weights.
+  - *Cost:* you have to drop the stop words or set them to 0. With them left in, filler led at fifty reports of only 10 passages. Even with the fifty commonest words at 0, it led at 200, which is sooner than by default.
+- **Very large corpora.** Chance resemblances add up, so a passage of common words can beat a story, and stand for hundreds that it has little to do with. On fifty reports with their stop words, stories led at 200 passages each, and filler at 400. Without the fifty commonest words, stories led at 800, and filler at 2,000.
+  - *Remedy:* raise `linked`. At 0.3, stories led even at 800 passages with their stop words. That's with the default weights: with equal ones and fifty stop words at 0, filler still led at 200.
+  - *Cost:* loose paraphrases are lost. A passage that's less similar than `linked` adds nothing to a story's score, and the story doesn't stand for it.
+- **Boilerplate.** Every copy of a passage counts, even within one document, so a footer that one report has 51 times beats a sentence that all of fifty have.
+  - *Remedy:* drop headers and footers, or give them no tokens.
+  - *Cost:* you have to find them yourself.
 
 ## What's proved
-The proofs take the similarities and ranks as they're computed, and cover what's done with them. The claims are in lexrank.stet, and the terms that they use are in terms.stet.
+The proofs take the similarities and ranks as they're computed, and cover what's done with them, with any weights or none. The claims are in lexrank.stet, and the terms that they use are in terms.stet.
 
 For every call of `summarize` that returns:
 - The excerpts' lengths add up to the extract's `length`, which is within the budget.
@@ -71,20 +115,21 @@ For every call of `summarize` that returns:
 - Every passage that an excerpt depends on is an excerpt too.
 - The excerpts are exactly the choices and their context. A choice's context is exactly the passages that it depends on, directly or not, which weren't in by its turn.
 - No choice is too similar, by your `too_similar`, to an earlier choice, to that one's context or to its own.
-- Every choice has tokens, and isn't a word-for-word copy of something that was read or that came in at an earlier turn.
+- Every choice has a token that you haven't set to 0, and isn't a word-for-word copy of something that was read or that came in at an earlier turn.
 - Each choice adds something, and has the best score of the passages that could go in at its turn. Scores are compared to seven digits, and a tie goes to the first in source order.
 - The extract doesn't stop early. Each passage that's left out doesn't fit with its dependencies, is too similar to one of them or to an excerpt, or adds nothing to what was read and included.
-- If nothing was read, and some passage that depends on nothing fits and is fully like itself, the extract isn't empty. That every passage with tokens is fully like itself is only tested.
+- If nothing was read, and some passage that depends on nothing fits and is fully like itself, the extract isn't empty. That every passage with a token that isn't set to 0 is fully like itself is only tested.
 - A choice stands for exactly the passages outside the extract that are linked to it more strongly than to any earlier choice, and at least as strongly as to any later one. So none is under two choices.
 
 `Corpus` keeps your documents and options as they are, and fails exactly when a dependency doesn't point back. It links exactly the passages whose similarity is above 0 and reaches `linked` or `too_similar`. `near_duplicates` lists exactly the other passages that are too similar, in source order.
 
 ## What's only tested
-- That a similarity is the cosine of TF-IDF vectors, and so is the same in both directions. The proofs measure it from the choice's side.
+- That a similarity is the cosine of TF-IDF vectors, or of your weights, and so is the same in both directions. The proofs measure it from the choice's side.
+- That with your weights, how alike two passages are depends on no other passage, and a token of weight 0 makes no difference to it.
 - That the ranks are LexRank's, that they add up to 1, and that `rank` returns the right one.
 - That a call returns, and how long it takes.
 
-Generated documents and options are checked against a slow, plain model (tests/), for the similarities, ranks and near-duplicates, and for each turn of an extract. test/many_reports.stet runs fifty reports of 200 passages each, test/dependencies.stet times passages that list everything they depend on, and test/imported.sh runs the example above in a program of its own.
+Generated documents, options and weights are checked against a slow, plain model (tests/), for the similarities, ranks and near-duplicates, and for each turn of an extract. test/many_reports.stet runs fifty reports of 200 passages each, and of 400 with `linked` at 0.3. test/dependencies.stet times passages that list everything they depend on, and test/imported.sh runs both examples above in a program of its own.
 
 ## What's checked at run time
-Each link's similarity and each rank is checked to lie between 0 and 1, which the proofs rely on. Indexes and sums are checked where they aren't proved. An option outside 0 to 1, a length or budget that's negative or above 2^56, or a place that doesn't exist is the caller's mistake, and panics.
+Each link's similarity and each rank is checked to lie between 0 and 1, which the proofs rely on. Indexes and sums are checked where they aren't proved. A threshold outside 0 to 1, a weight outside its range, a length or budget that's negative or above 2^56, or a place that doesn't exist is the caller's mistake, and panics.
