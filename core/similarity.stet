@@ -68,16 +68,19 @@ pub fn Index.links(self, tokens: [Text], threshold: F32) -> List<Link> {
   var row = List<Link>()
   cosines = @cosines(tokens)
   for to, cosine in cosines {
+    // The row so far is in order.
     invariant every j in 0..row.size {
       every i in 0..j { row[i].to < row[j].to }
     }
 
+    // Each of its links is right.
     invariant every link in row {
       link.to < to
         and identical(link.strength, @similarity(tokens, link.to))
         and meets(link.strength, threshold)
     }
 
+    // It has missed no passage.
     invariant every number in 0..to {
       if meets(@similarity(tokens, number), threshold) { row.any(link => link.to == number) }
     }
