@@ -14,8 +14,10 @@ None.
 8. Nothing comes in as context unless its choice depends on it.
 9. My extract doesn't stop while a passage that adds something could still go in.
 10. With my own weights, how alike two passages are depends only on those two and my weights.
+11. With a question, no passage is chosen for its own sake, or stood for, unless it or something that it depends on shares a token with my question, one that doesn't weigh 0.
+12. A question changes no rarity, link, rank or near-duplicate, and leaves no trace on later calls.
 
-These hold with any weights. A passage whose tokens all weigh 0 counts, here and below, as having none.
+These hold with any weights, and with a question or without. A passage whose tokens all weigh 0 counts, here and below, as having none. With a question, only relevant passages could go in, add to a score or be stood for.
 
 ## Other rules
 - Of passages with equal scores, the first in source order is chosen.
@@ -24,7 +26,7 @@ These hold with any weights. A passage whose tokens all weigh 0 counts, here and
 - Context counts as included. It discounts and bars later choices, and a passage isn't chosen if it's too similar to its own context.
 - Context comes in even if it repeats something in the extract or something already read, and it's paid for from the budget.
 - A passage that was read word for word is never chosen. One that's only close to it is discounted and not barred, since it may be a correction. What was read changes no rank.
-- A passage outside the extract belongs to the one choice that it's most like, or to the earlier of two that tie. If it's linked to no choice, nothing stands for it. Context stands for nothing.
+- A passage outside the extract belongs to the one choice that it's most like, or to the earlier of two that tie. If it's linked to no choice, or isn't relevant to the question, nothing stands for it. Context stands for nothing.
 - Passages that share no token are never linked or too similar, even with a threshold of 0. If `too_similar` is below `linked`, passages are linked from `too_similar` up.
 - Only similarity above 0.1 adds to a score, whatever `linked` is, since less than that is mostly chance.
 - A token's weight in a passage is its count times its rarity, ln((passages + 100) / (passages that have it + 1)). If the caller gives weights, they replace the rarity, in what was read too, and even for a token that no document has.
@@ -32,3 +34,9 @@ These hold with any weights. A passage whose tokens all weigh 0 counts, here and
 - Each passage has an equal say, whichever document it's in.
 - A passage can't depend on one in another document.
 - A passage doesn't vote for itself, so one that resembles nothing has the lowest rank. It can still be chosen if there's room.
+- A passage's match is its similarity to the question, which is weighed as something already read is. Neither `linked` nor the 0.1 of chance applies to a match.
+- A passage's relevance is its own match, or half the best match among all that it depends on, directly or not, whichever is greater. It's relevant if that's above 0 and at least the least relevance, which is from 0 to 1.
+- A passage with no tokens is listed as relevant if it depends on a good enough match, though it's never chosen or stood for.
+- With a question, a relevant passage counts in a score for its rank times its relevance, and any other for nothing. Budget that no relevant passage can use stays unspent.
+- Context comes in whether or not it's relevant. The question doesn't count as read.
+- A question with no tokens makes nothing relevant, which isn't the same as giving no question.
