@@ -10,6 +10,7 @@ import ./core/coverage as coverages { Candidates, Coverage, scores_only_fall }
 import ./core/draft as drafts { Draft }
 import ./core/numbering as numberings { Numbering }
 import ./core/passages { all_point_back, exists, in_source_order, needs, tokens_at, total_length }
+import ./core/relevance as asking
 import ./core/similarity { Index, Link, beats, is_row, meets }
 import ./core/weights as weighing { is_blank }
 
@@ -20,6 +21,8 @@ pub type BadDependency = passages.BadDependency
 pub type Excerpt = drafts.Excerpt
 pub type Weight = weighing.Weight
 pub type Weights = weighing.Weights
+pub type Question = asking.Question
+pub type Relevance = asking.Relevance
 
 // The cosine of two passages' vectors of token weights, which are TF-IDF unless you give your own.
 // It's 0 if they have no token in common, and 1 if they have the same tokens in the same
@@ -55,6 +58,8 @@ pub data Choice {
   // like any other, in source order. A tie goes to the earlier choice.
   stands_for: List<Place> = [],
 }
+
+pub data RelevantPassage { place: Place, relevance: Relevance }
 
 // Near-duplicates are found by their links, so they have to be linked.
 fn Options.link_threshold(self) -> Similarity { min(@linked, @too_similar) }
@@ -127,6 +132,16 @@ pub fn Corpus.near_duplicates(self, place: Place) -> List<Place> {
   proof repeats_are_linked(self, place, number)
   links = @links[number].filter(link => link.to != number and link.strength >= @options.too_similar)
   links.map(link => @numbering.places[link.to])
+}
+
+// The passages that are relevant to a question, in source order.
+pub fn Corpus.relevant_to(self, question: Question) -> List<RelevantPassage> {
+  relevances = @relevances(question)
+  all = List.filled_by(relevances.size, number => {
+    RelevantPassage { place: @numbering.places[number], relevance: relevances[number] }
+  })
+
+  all.filter(each => each.relevance > 0.0)
 }
 
 // Chooses passages one at a time, until every one that's left is too long, is too similar to the
@@ -216,6 +231,12 @@ pub fn Corpus.summarize(self, budget: Size, already_read: [List<Text>] = []) -> 
   proof only_one_speaks(self, attributed)
   proof does_no_harm(self, budget, already_read, attributed)
   Extract { excerpts: draft.excerpts(@documents), choices: attributed, length: draft.length }
+}
+
+// Each passage's relevance, or 0 if it isn't relevant.
+fn Corpus.relevances(self, question: Question) -> List<Relevance> {
+  matches = @index.links(question.tokens, 0.0)
+  asking.relevances(@documents, @numbering, matches, question.least_relevance)
 }
 
 fn Corpus.coverage_of(self, already_read: [List<Text>]) -> Coverage {

@@ -1,5 +1,5 @@
 // A slow, plain version of the package's arithmetic. It must call none of the package's code.
-import ../lexrank { Weights }
+import ../lexrank { Document, Question, Weights }
 
 fn weight(token: Text, passage: [Text], corpus: [List<Text>], weights: Weights?) -> F64 {
   count = F64(passage.count(each => each == token))
@@ -71,4 +71,28 @@ pub fn ranks(corpus: [List<Text>], threshold: F64, weights: Weights? = none) -> 
   }
 
   List.filled_by(n, i => rows[i][n] / rows[i][i])
+}
+
+// The positions of all that a passage depends on, directly or not. Some may be there twice.
+fn all_needed(document: Document, position: Int) -> List<Int> {
+  document[position].depends_on.flat_map(direct => all_needed(document, direct) + [Int(direct)])
+}
+
+// Each passage's relevance, in source order, or 0 if it isn't relevant.
+pub fn relevances(documents: [Document], question: Question, weights: Weights?) -> List<F64> {
+  corpus = documents.flat_map(document => document).map(passage => passage.tokens)
+  documents.flat_map(document => {
+    matches = document.map(passage => {
+      linked_similarity(question.tokens, passage.tokens, corpus, 0.0, weights)
+    })
+
+    List.filled_by(document.size, position => {
+      var relevance = matches[position]
+      for other in all_needed(document, position) {
+        relevance = max(relevance, matches[other] / 2.0)
+      }
+
+      if reaches(relevance, F64(question.least_relevance)) { relevance } else { 0.0 }
+    })
+  })
 }

@@ -1,0 +1,128 @@
+import sim
+import tasks
+import ../lexrank { Corpus, Document, Options, Passage, Place, Question, Relevance, Weights }
+import ./model
+import ./samples {
+  Hefts, Sentence, Sketches, at, documents_of, places_in, tokenize, tokens_of, weights_of,
+}
+
+// Every passage here has length 1.
+fn line(text: Str, take depends_on: List<Size> = []) -> Passage {
+  Passage { text, tokens: tokenize(text), length: 1, depends_on }
+}
+
+// Reports of one passage each.
+fn reports(texts: [Str]) -> List<Document> { texts.map(text => [line(text)]) }
+
+fn equally_weighed(take documents: List<Document>) -> Corpus {
+  Corpus(documents, Options { weights: Weights {} })
+}
+
+fn ask(text: Str, least_relevance: Relevance = 0.0) -> Question {
+  Question { tokens: tokenize(text), least_relevance }
+}
+
+// Each relevant passage, and its relevance to four places.
+fn listed(corpus: Corpus, question: Question) -> List<(Place, Text)> {
+  corpus.relevant_to(question).map(each => (each.place, F64(each.relevance).to_fixed(4)))
+}
+
+fn dams_and_schools() -> List<Document> {
+  List.filled(5, [line("dam broke")]) + reports(["school shut", "school shut", "school fair"])
+}
+
+fn closures() -> List<Document> {
+  reports(["road shut"]) + List.filled(3, [line("bridge shut until friday")])
+}
+
+fn inspection() -> List<Document> {
+  [
+    [
+      line("inspectors came in march"),
+      line("they saw cracks", [0]),
+      line("these grew", [1]),
+      line("fair canceled"),
+    ],
+  ]
+}
+
+test "the relevant passages are listed in source order, each with its match" {
+  expect listed(equally_weighed(dams_and_schools()), ask("school"))
+    == [(at(5, 0), "0.7071"), (at(6, 0), "0.7071"), (at(7, 0), "0.7071")]
+}
+
+test "a relevance that equals the least is enough" {
+  corpus = equally_weighed(closures())
+  expect listed(corpus, ask("shut", each(0.0, 0.5)))
+    == [(at(0, 0), "0.7071"), (at(1, 0), "0.5000"), (at(2, 0), "0.5000"), (at(3, 0), "0.5000")]
+  expect listed(corpus, ask("shut", 0.6)) == [(at(0, 0), "0.7071")]
+}
+
+test "a match is halved once for all that depend on it, and doesn't pass the other way" {
+  corpus = equally_weighed(inspection())
+  expect listed(corpus, ask("inspectors", each(0.0, 0.25)))
+    == [(at(0, 0), "0.5000"), (at(0, 1), "0.2500"), (at(0, 2), "0.2500")]
+  expect listed(corpus, ask("inspectors", 0.3)) == [(at(0, 0), "0.5000")]
+  expect listed(corpus, ask("cracks")) == [(at(0, 1), "0.5774"), (at(0, 2), "0.2887")]
+}
+
+test "a passage has the greater of its own match and half the best that it depends on" {
+  own = [line("a"), line("a b c", [0]), line("a b c d e", [0]), line("z", [2, 1])]
+  expect listed(equally_weighed([[line("z")], own]), ask("a"))
+    == [(at(1, 0), "1.0000"), (at(1, 1), "0.5774"), (at(1, 2), "0.5000"), (at(1, 3), "0.5000")]
+}
+
+test "a token that no document has weakens every match" {
+  expect listed(equally_weighed(dams_and_schools()), ask("school volcano"))
+    == [(at(5, 0), "0.5000"), (at(6, 0), "0.5000"), (at(7, 0), "0.5000")]
+}
+
+test "with no weights given, a question is weighed by rarity" {
+  expect listed(Corpus(reports(["dam broke", "dam held", "school shut"])), ask("dam school"))
+    == [(at(0, 0), "0.4459"), (at(1, 0), "0.4459"), (at(2, 0), "0.5263")]
+}
+
+test "nothing is relevant to no tokens, to an unknown token or to one that weighs 0" {
+  weights = Weights { tokens: Map.of_pairs([("school", 0.0)]) }
+  (corpus, question) = match each(0..3) {
+    0 => (equally_weighed(dams_and_schools()), ask(""))
+    1 => (equally_weighed(dams_and_schools()), ask("volcano"))
+    else => (Corpus(dams_and_schools(), Options { weights }), ask("school"))
+  }
+
+  expect corpus.relevant_to(question) == []
+}
+
+test "a match counts even below the threshold for links and the level of chance" {
+  long = Passage { tokens: List.filled_by(400, number => "w{number}"), length: 1 }
+  corpus = equally_weighed([[long]])
+  question = ask("w7", each(0.0, 0.05))
+  expect listed(corpus, question) == [(at(0, 0), "0.0500")]
+}
+
+fn with_least(least_relevance: F32) -> Question { Question { tokens: ["school"], least_relevance } }
+
+test "a least relevance outside 0 to 1 is refused" {
+  least: F32 = each(-0.1, 1.1, 0.0 / 0.0)
+  sim.allow_panics(1)
+  expect tasks.isolated(() => with_least(least)) fails tasks.StopReport { reason: :panic, .. }
+}
+
+test "a least relevance of 0, which is the default, or of 1 is accepted" {
+  corpus = equally_weighed(reports(["school", "school shut"]))
+  expect with_least(0.0) == Question { tokens: ["school"] }
+  expect listed(corpus, with_least(0.0)) == [(at(0, 0), "1.0000"), (at(1, 0), "0.7071")]
+  expect listed(corpus, with_least(1.0)) == [(at(0, 0), "1.0000")]
+}
+
+test "relevances agree with the model" (sketches: Sketches, asked: Sentence, hefts: Hefts) {
+  documents = documents_of(sketches)
+  weights: Weights? = if each(true, false) { weights_of(hefts) } else { none }
+  question = Question { tokens: tokens_of(asked), least_relevance: each(0.0, 0.25, 0.5) }
+  relevances = model.relevances(documents, question, weights)
+  places = places_in(documents)
+  expected = List.filled_by(places.size, number => (places[number], relevances[number]))
+  found = Corpus(documents, Options { weights }).relevant_to(question)
+  expect found.map(each => (each.place, F64(each.relevance)))
+    == expected.filter(((_, relevance)) => relevance > 0.0)
+}
