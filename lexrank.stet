@@ -150,7 +150,15 @@ pub fn Corpus.relevant_to(self, question: Question) -> List<RelevantPassage> {
 //
 // `already_read` has the tokens of each passage that the reader has seen, in these documents or
 // elsewhere. What they cover is discounted, as if they were in the extract.
-pub fn Corpus.summarize(self, budget: Size, already_read: [List<Text>] = []) -> Extract {
+//
+// With a `question`, only the relevant passages are chosen, stood for or worth covering, and each
+// counts for its rank times its relevance. Any passage can still come in as context.
+pub fn Corpus.summarize(
+  self,
+  budget: Size,
+  already_read: [List<Text>] = [],
+  question: Question? = none,
+) -> Extract {
   // The extract never exceeds its budget.
   claim result.length == result.excerpts.sum(excerpt => excerpt.passage.length)
   claim result.length <= budget
@@ -222,8 +230,9 @@ pub fn Corpus.summarize(self, budget: Size, already_read: [List<Text>] = []) -> 
   }
 
   var draft = Draft(budget)
-  choices = @choose(edit draft, already_read)
-  stands_for = @attribute(choices, draft)
+  relevances = @relevances(question)
+  choices = @choose(edit draft, already_read, relevances)
+  stands_for = @attribute(choices, draft, relevances)
   attributed =
     List.filled_by(choices.size, turn => Choice { ..choices[turn], stands_for: stands_for[turn] })
   proof leaves_nothing_out(self, draft, already_read, choices, attributed)
@@ -233,16 +242,17 @@ pub fn Corpus.summarize(self, budget: Size, already_read: [List<Text>] = []) -> 
   Extract { excerpts: draft.excerpts(@documents), choices: attributed, length: draft.length }
 }
 
-// Each passage's relevance, or 0 if it isn't relevant.
-fn Corpus.relevances(self, question: Question) -> List<Relevance> {
-  matches = @index.links(question.tokens, 0.0)
-  asking.relevances(@documents, @numbering, matches, question.least_relevance)
+// Each passage's relevance, or 0 if it isn't relevant. With no question, all are fully relevant.
+fn Corpus.relevances(self, question: Question?) -> List<Relevance> {
+  asked = question else return List<Relevance>.filled(@numbering.places.size, 1.0)
+  matches = @index.links(asked.tokens, 0.0)
+  asking.relevances(@documents, @numbering, matches, asked.least_relevance)
 }
 
-fn Corpus.coverage_of(self, already_read: [List<Text>]) -> Coverage {
+fn Corpus.coverage_of(self, already_read: [List<Text>], relevances: [Relevance]) -> Coverage {
   claim @is_coverage_of(result, already_read, [])
 
-  var coverage = Coverage(@numbering.places.size)
+  var coverage = Coverage(relevances)
   for at, tokens in already_read {
     invariant @is_coverage_of(coverage, already_read[..at], [])
 
@@ -255,7 +265,12 @@ fn Corpus.coverage_of(self, already_read: [List<Text>]) -> Coverage {
 }
 
 // Fills an empty draft, and returns the choices that it took.
-fn Corpus.choose(self, edit draft: Draft, already_read: [List<Text>]) -> List<Choice> {
+fn Corpus.choose(
+  self,
+  edit draft: Draft,
+  already_read: [List<Text>],
+  relevances: [Relevance],
+) -> List<Choice> {
   proved require draft.is_sound(@documents) and every place: Place { not draft.has(place) }
   claim draft.budget == old draft.budget and draft.is_sound(@documents)
   claim every place: Place { draft.has(place) == brings(result, place) }
@@ -265,9 +280,10 @@ fn Corpus.choose(self, edit draft: Draft, already_read: [List<Text>]) -> List<Ch
   claim @all_are_best(draft.budget, already_read, result)
   claim every place in @numbering.places { @is_settled(draft, already_read, result, place) }
 
-  var coverage = @coverage_of(already_read), choices = List<Choice>()
-  var candidates = Candidates(@numbering.places.size)
-  while candidates.take_best(coverage, @links, @ranks) is some(best) {
+  ranks = List.filled_by(@ranks.size, number => Rank(@ranks[number] * F64(relevances[number])))
+  var coverage = @coverage_of(already_read, relevances), choices = List<Choice>()
+  var candidates = Candidates(relevances)
+  while candidates.take_best(coverage, @links, ranks) is some(best) {
     invariant @avoids_repeats(choices)
     invariant @has_exact_context(choices)
 
@@ -276,7 +292,7 @@ fn Corpus.choose(self, edit draft: Draft, already_read: [List<Text>]) -> List<Ch
     invariant @is_coverage_of(coverage, already_read, choices)
 
     // No stored gain is too low, so a better passage can't be hidden further down the heap.
-    invariant candidates.has_bounds(coverage, @links, @ranks)
+    invariant candidates.has_bounds(coverage, @links, ranks)
 
     // A passage only stops being a candidate for a reason that lasts.
     invariant every number, each in @numbering.places {
@@ -310,7 +326,12 @@ fn Corpus.cover(self, edit coverage: Coverage, places: [Place]) {
 }
 
 // Returns the passages that each choice stands for.
-fn Corpus.attribute(self, choices: [Choice], draft: Draft) -> List<List<Place>> {
+fn Corpus.attribute(
+  self,
+  choices: [Choice],
+  draft: Draft,
+  relevances: [Relevance],
+) -> List<List<Place>> {
   require choices.all(choice => @has(choice.place))
   claim result.size == choices.size and every places in result { in_source_order(places) }
   claim every turn, places in result {
@@ -320,7 +341,11 @@ fn Corpus.attribute(self, choices: [Choice], draft: Draft) -> List<List<Place>> 
   }
 
   links = choices.map(choice => @links_of(choice.place))
-  groups = attribution.attribute(links, @numbering.places.map(place => draft.has(place)))
+  is_skipped = List.filled_by(relevances.size, number => {
+    relevances[number] == 0.0 or draft.has(@numbering.places[number])
+  })
+
+  groups = attribution.attribute(links, is_skipped)
   prove every turn, numbers in groups {
     every number, place in @numbering.places {
       numbers.has(number) == (not draft.has(place) and @speaks_for(choices, turn, place))

@@ -2,16 +2,16 @@
 import ./similarity { Link, beats, is_row }
 
 // Given each choice's links, returns the numbers of the passages that each one stands for, in
-// order. A passage that isn't included goes to the choice that it's most strongly linked to, or the
+// order. A passage that isn't skipped goes to the choice that it's most strongly linked to, or the
 // first of several. One that's linked to no choice goes to none.
-pub fn attribute(choices: [[Link]], is_included: [Bool]) -> List<List<Size>> {
-  spec are_rows = every links in choices { is_row(links, is_included.size) }
+pub fn attribute(choices: [[Link]], is_skipped: [Bool]) -> List<List<Size>> {
+  spec are_rows = every links in choices { is_row(links, is_skipped.size) }
   claim result.size == choices.size
   claim if are_rows {
     every choice, numbers in result {
       every number: Size {
         numbers.has(number) == any link in choices[choice] {
-          link.to == number and not is_included[number] and is_nearest(choices, choice, link)
+          link.to == number and not is_skipped[number] and is_nearest(choices, choice, link)
         }
       }
     }
@@ -25,10 +25,10 @@ pub fn attribute(choices: [[Link]], is_included: [Bool]) -> List<List<Size>> {
     }
   }
 
-  nearest = nearest_choices(choices, is_included.size)
+  nearest = nearest_choices(choices, is_skipped.size)
   List.filled_by(choices.size, choice => {
     won = choices[choice].filter(link => nearest[link.to]?.choice == choice)
-    won.map(link => Size(link.to)).filter(number => not is_included[number])
+    won.map(link => Size(link.to)).filter(number => not is_skipped[number])
   })
 }
 

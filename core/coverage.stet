@@ -2,13 +2,15 @@
 //
 // A passage is covered as far as it resembles the most similar one that the reader has seen. A
 // candidate's gain is how much it would raise the coverage of each passage that it's linked to,
-// itself included, weighted by that passage's rank.
+// itself included, weighted by that passage's rank. With a question, each rank is first multiplied
+// by its passage's relevance.
 //
 // Rank alone won't do as a score. Every group of linked passages keeps rank in proportion to its
 // size, so a sentence that fifty reports repeat ranks no higher than one that two do.
 part proofs/coverage
 
 import ./centrality { Rank }
+import ./relevance { Relevance }
 import ./similarity { Link, beats }
 
 // Unrelated passages are often about this similar, through one word in common. Every passage starts
@@ -19,8 +21,11 @@ const chance_similarity: F32 = 0.1
 pub type Coverage { pub readonly levels: List<F32> }
   claim every level in @levels { chance_similarity <= level <= 1.0 }
 
-pub fn Coverage.new(passage_count: Size) -> Coverage {
-  Coverage { levels: List.filled(passage_count, chance_similarity) }
+// A passage that isn't relevant starts out fully covered, so that resembling it adds nothing.
+pub fn Coverage.new(relevances: [Relevance]) -> Coverage {
+  Coverage {
+    levels: relevances.map(relevance => if relevance > 0.0 { chance_similarity } else { 1.0 }),
+  }
 }
 
 // Records that the reader has seen a passage with these links.
@@ -78,18 +83,25 @@ spec fn Coverage.newly_covered(self, links: [Link], ranks: [Rank]) -> F64 {
 
 spec fn rise(strength: F32, level: F32) -> F64 { max(F64(strength) - F64(level), 0.0) }
 
-// The passages that haven't yet been offered. Each has the gain that it had when it was last looked
-// at, which is at least its gain now, so only those near the top are ever looked at again.
+// The relevant passages that haven't yet been offered. Each has the gain that it had when it was
+// last looked at, which is at least its gain now, so only those near the top are looked at again.
 pub type Candidates { heap: Heap<Candidate> }
   claim is_heap(@heap.items(), is_better)
 
 data Candidate { number: Size, gain: F32 } where gain >= 0.0
 
-pub fn Candidates.new(passage_count: Size) -> Candidates {
-  claim every number: Size { result.has(number) == (number < passage_count) }
+pub fn Candidates.new(relevances: [Relevance]) -> Candidates {
+  claim every number: Size {
+    result.has(number) == (number < relevances.size and relevances[number] > 0.0)
+  }
+
   claim every number: Size { result.is_at_least(number, F32.infinity()) }
 
-  unscored = List.filled_by(passage_count, number => Candidate { number, gain: F32.infinity() })
+  var unscored = List<Candidate>()
+  for number, relevance in relevances {
+    if relevance > 0.0 { unscored.push(Candidate { number, gain: F32.infinity() }) }
+  }
+
   Candidates { heap: Heap.of(unscored, is_better) }
 }
 

@@ -1,6 +1,8 @@
 import sim
 import tasks
-import ../lexrank { Corpus, Document, Options, Passage, Place, Question, Relevance, Weights }
+import ../lexrank {
+  Choice, Corpus, Document, Extract, Options, Passage, Place, Question, Relevance, Weights,
+}
 import ./model
 import ./samples {
   Hefts, Sentence, Sketches, at, documents_of, places_in, tokenize, tokens_of, weights_of,
@@ -26,6 +28,13 @@ fn ask(text: Str, least_relevance: Relevance = 0.0) -> Question {
 fn listed(corpus: Corpus, question: Question) -> List<(Place, Text)> {
   corpus.relevant_to(question).map(each => (each.place, F64(each.relevance).to_fixed(4)))
 }
+
+// Each choice, and how many passages it stands for.
+fn standing(extract: Extract) -> List<(Place, Int)> {
+  extract.choices.map(choice => (choice.place, choice.stands_for.size))
+}
+
+fn empty() -> Extract { Extract { excerpts: [], choices: [], length: 0 } }
 
 fn dams_and_schools() -> List<Document> {
   List.filled(5, [line("dam broke")]) + reports(["school shut", "school shut", "school fair"])
@@ -78,8 +87,11 @@ test "a token that no document has weakens every match" {
 }
 
 test "with no weights given, a question is weighed by rarity" {
-  expect listed(Corpus(reports(["dam broke", "dam held", "school shut"])), ask("dam school"))
+  corpus = Corpus(reports(["dam broke", "dam held", "school shut"]))
+  expect listed(corpus, ask("dam school"))
     == [(at(0, 0), "0.4459"), (at(1, 0), "0.4459"), (at(2, 0), "0.5263")]
+  expect corpus.summarize(1, question: ask("dam school")).choices
+    == [Choice { place: at(0, 0), context: [], stands_for: [at(1, 0)] }]
 }
 
 test "nothing is relevant to no tokens, to an unknown token or to one that weighs 0" {
@@ -91,6 +103,7 @@ test "nothing is relevant to no tokens, to an unknown token or to one that weigh
   }
 
   expect corpus.relevant_to(question) == []
+  expect corpus.summarize(10, question: question) == empty()
 }
 
 test "a match counts even below the threshold for links and the level of chance" {
@@ -98,6 +111,7 @@ test "a match counts even below the threshold for links and the level of chance"
   corpus = equally_weighed([[long]])
   question = ask("w7", each(0.0, 0.05))
   expect listed(corpus, question) == [(at(0, 0), "0.0500")]
+  expect standing(corpus.summarize(10, question: question)) == [(at(0, 0), 0)]
 }
 
 fn with_least(least_relevance: F32) -> Question { Question { tokens: ["school"], least_relevance } }
@@ -125,4 +139,93 @@ test "relevances agree with the model" (sketches: Sketches, asked: Sentence, hef
   found = Corpus(documents, Options { weights }).relevant_to(question)
   expect found.map(each => (each.place, F64(each.relevance)))
     == expected.filter(((_, relevance)) => relevance > 0.0)
+}
+
+test "a question gets its own story, leaves the rest of the budget unspent and leaves no trace" {
+  corpus = equally_weighed(dams_and_schools())
+  unasked = corpus.summarize(1)
+  expect standing(unasked) == [(at(0, 0), 4)]
+
+  asked = corpus.summarize(each(1, 10), question: ask("school"))
+  expect asked.choices
+    == [Choice { place: at(5, 0), context: [], stands_for: [at(6, 0), at(7, 0)] }]
+  expect asked.length == 1
+  expect corpus.summarize(1) == unasked
+}
+
+test "three weaker matches outweigh a stronger one" {
+  corpus = equally_weighed(closures())
+  expect standing(corpus.summarize(1, question: ask("shut"))) == [(at(1, 0), 3)]
+}
+
+test "of two passages with equal ranks, the more relevant is chosen, whichever comes first" {
+  documents = closures().first_items(2)
+  expect standing(equally_weighed(documents).summarize(1, question: ask("shut"))) == [(at(0, 0), 1)]
+  expect standing(equally_weighed(documents.reversed()).summarize(1, question: ask("shut")))
+    == [(at(1, 0), 1)]
+}
+
+test "a passage under the least relevance is neither chosen nor stood for" {
+  corpus = equally_weighed(closures())
+  expect standing(corpus.summarize(10, question: ask("shut", 0.5)))
+    == [(at(1, 0), 2), (at(0, 0), 0)]
+  expect standing(corpus.summarize(10, question: ask("shut", 0.6))) == [(at(0, 0), 0)]
+}
+
+test "passages that depend on a match are chosen too" {
+  corpus = equally_weighed(inspection())
+  expect standing(corpus.summarize(10, question: ask("inspectors")))
+    == [(at(0, 0), 0), (at(0, 1), 0), (at(0, 2), 0)]
+  expect standing(corpus.summarize(10, question: ask("inspectors", 0.3))) == [(at(0, 0), 0)]
+  expect corpus.summarize(10, question: ask("cracks")).choices
+    == [Choice { place: at(0, 1), context: [at(0, 0)] }, Choice { place: at(0, 2), context: [] }]
+}
+
+test "context that isn't relevant comes in and is paid for" {
+  corpus =
+    equally_weighed([[line("dam broke"), line("it flooded school", [0])], [line("dam broke")]])
+  expect corpus.summarize(2, question: ask("school")).choices
+    == [Choice { place: at(0, 1), context: [at(0, 0)], stands_for: [] }]
+  expect corpus.summarize(1, question: ask("school")) == empty()
+  expect listed(corpus, ask("school")) == [(at(0, 1), "0.5774")]
+}
+
+test "context that isn't relevant still bars a later choice" {
+  // The last report would add something, and is too similar only to the first one's opening.
+  rest = reports(["school", "old dam broke near school"])
+  corpus = equally_weighed([[line("old dam broke"), line("school", [0])]] + rest)
+  expect corpus.near_duplicates(at(2, 0)) == [at(0, 0)]
+  expect standing(corpus.summarize(10, question: ask("school"))) == [(at(0, 1), 2)]
+}
+
+test "what was read is discounted, but the question doesn't count as read" {
+  corpus = equally_weighed(dams_and_schools())
+  already_read = [tokenize("school shut"), tokenize("school fair")]
+  expect standing(corpus.summarize(10, already_read[..1], ask("school"))) == [(at(7, 0), 2)]
+  expect corpus.summarize(10, already_read, ask("school")) == empty()
+  expect standing(corpus.summarize(10, question: ask("school shut"))) == [(at(5, 0), 2)]
+}
+
+test "a passage that's linked to a choice but isn't relevant isn't stood for" {
+  corpus = equally_weighed(reports(["dam broke monday", "dam broke tuesday", "dam broke tuesday"]))
+  expect corpus.near_duplicates(at(0, 0)) == [at(1, 0), at(2, 0)]
+  expect standing(corpus.summarize(10, question: ask("monday"))) == [(at(0, 0), 0)]
+}
+
+test "a passage that isn't relevant isn't chosen, even if it would cover relevant ones" {
+  long = ["q a b", "q c d"].map(text => Passage { ..line(text), length: 2 })
+  expect equally_weighed([[line("a b c d")], long]).summarize(1, question: ask("q")) == empty()
+}
+
+test "a relevant passage with no tokens is listed, but never chosen" {
+  corpus = equally_weighed([[line("dam"), line("", [0])]])
+  expect listed(corpus, ask("dam")) == [(at(0, 0), "1.0000"), (at(0, 1), "0.5000")]
+  expect standing(corpus.summarize(10, question: ask("dam"))) == [(at(0, 0), 0)]
+}
+
+test "the faintest matches are still chosen in the order of their scores" {
+  weights = Weights { tokens: Map.of_pairs([("the", 0.000001)]), others: 1_000_000.0 }
+  corpus = Corpus(reports(["the dam", "the the school", "fair"]), Options { weights })
+  expect standing(corpus.summarize(10, question: ask("the volcano")))
+    == [(at(1, 0), 0), (at(0, 0), 0)]
 }
