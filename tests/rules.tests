@@ -1,9 +1,10 @@
 // Replays each extract, a choice at a time, against a plain statement of the rules in NOTES.md.
 import random
-import ../lexrank { Corpus, Document, Extract, Options, Passage, Place, Weights }
+import ../lexrank { Corpus, Document, Extract, Options, Passage, Place, Question, Weights }
 import ./model
 import ./samples {
-  Heft, Hefts, Sentences, Sketches, at, documents_of, places_in, tokens_of_each, weights_of,
+  Heft, Hefts, Sentence, Sentences, Sketches, at, documents_of, places_in, tokens_of,
+  tokens_of_each, weights_of,
 }
 
 // The options, as the model's F64s.
@@ -16,6 +17,7 @@ type World {
   budget: Size,
   too_similar: F64,
   ranks: List<F64>,
+  relevances: List<F64>,  // These are 0 for a passage that isn't relevant, and 1 with no question.
   similarities: List<List<F64>>,
   read_similarities: List<List<F64>>,
 }
@@ -26,6 +28,7 @@ fn World.new(
   already_read: [List<Text>],
   limits: Limits,
   weights: Weights?,
+  question: Question?,
 ) -> World {
   passages = documents.flat_map(document => document)
   corpus = passages.map(passage => passage.tokens)
@@ -36,6 +39,10 @@ fn World.new(
     budget,
     too_similar: limits.too_similar,
     ranks: model.ranks(corpus, linked, weights),
+    relevances: match question {
+      some(asked) => model.relevances(documents, asked, weights)
+      none => List.filled(corpus.size, 1.0)
+    },
     similarities: corpus.map(
       a => corpus.map(b => model.linked_similarity(a, b, corpus, linked, weights))
     ),
@@ -72,7 +79,10 @@ fn World.is_repeat(self, number: Int, other: Int) -> Bool {
 fn World.may_choose(self, included: [Int], choice: Int) -> Bool {
   after = @after_choosing(included, choice)
   repeats = after.any(other => @is_repeat(choice, other))
-  not included.has(choice) and @length(after) <= @budget and not repeats
+  @relevances[choice] > 0.0
+    and not included.has(choice)
+    and @length(after) <= @budget
+    and not repeats
 }
 
 fn World.gain(self, included: [Int], choice: Int) -> F64 {
@@ -81,7 +91,7 @@ fn World.gain(self, included: [Int], choice: Int) -> F64 {
   for number, rank in @ranks {
     var covered = model.rounded(0.1)
     for row in seen { covered = max(covered, row[number]) }
-    gain += rank * max(@similarities[choice][number] - covered, 0.0)
+    gain += rank * @relevances[number] * max(@similarities[choice][number] - covered, 0.0)
   }
 
   gain
@@ -96,8 +106,11 @@ fn World.best_gain(self, included: [Int]) -> F64 {
   best
 }
 
-// The first of the choices that this passage is most like, if it's like any.
+fn World.lowest_relevance(self) -> F64 { @relevances.filter(each => each > 0.0).min() else 1.0 }
+
+// The first of the choices that this passage is most like, if it's relevant and like any.
 fn World.speaker(self, choices: [Int], number: Int) -> Int? {
+  if @relevances[number] == 0.0 { return none }
   var best: Int? = none, best_similarity = 0.0
   for choice in choices {
     if not model.reaches(best_similarity, @similarities[choice][number]) {
@@ -121,15 +134,16 @@ fn World.check_extract(self, extract: Extract) {
   choices = extract.choices.map(choice => @number(choice.place))
   for turn, choice in choices {
     expect @may_choose(included, choice)
-    expect @gain(included, choice) > 1e-12
+    gain = @gain(included, choice)
+    expect gain > 1e-12 * @lowest_relevance()
 
-    // The package keeps similarities and gains to seven digits.
-    expect @gain(included, choice).is_near(@best_gain(included), 1e-6)
+    // The package keeps similarities and gains to seven digits, however small they are.
+    expect gain.is_near(@best_gain(included), 1e-6 * gain)
 
     // A tie goes to the first in source order.
     for earlier in 0..choice {
       if not @may_choose(included, earlier) { continue }
-      expect not @gain(included, earlier).is_near(@gain(included, choice), 1e-14)
+      expect not @gain(included, earlier).is_near(gain, 1e-14 * max(gain, @lowest_relevance()))
     }
 
     after = @after_choosing(included, choice)
@@ -138,7 +152,7 @@ fn World.check_extract(self, extract: Extract) {
     included = after
   }
 
-  expect @best_gain(included) < 1e-12
+  expect @best_gain(included) == 0.0
   expect extract.excerpts.map(excerpt => excerpt.place) == included.map(number => @places[number])
   expect extract.excerpts.map(excerpt => excerpt.passage) == included.map(n => @passages[n])
   expect extract.length == @length(included) and extract.length <= @budget
@@ -155,12 +169,13 @@ fn check_rules(
   already_read: [List<Text>],
   limits: Limits,
   weights: Weights? = none,
+  question: Question? = none,
 ) {
   options = Options { linked: F32(limits.linked), too_similar: F32(limits.too_similar), weights }
   corpus = Corpus(documents, options)
-  world = World(documents, budget, already_read, limits, weights)
+  world = World(documents, budget, already_read, limits, weights, question)
+  world.check_extract(corpus.summarize(budget, already_read, question))
   world.check_corpus(corpus)
-  world.check_extract(corpus.summarize(budget, already_read))
 }
 
 type Budget = Int where 0 <= it <= 40
@@ -198,6 +213,23 @@ test "small extracts keep the rules, whatever the weights" (
   check_rules(documents_of(sketches), budget, already_read, limits, weights_of(hefts))
 }
 
+test "small extracts keep the rules, whatever the question" (
+  sketches: Sketches,
+  budget: Budget,
+  seen: Sentences,
+  linked: Tenths,
+  too_similar: Tenths,
+  hefts: Hefts,
+  asked: Sentence,
+  least: Tenths,
+) {
+  already_read = tokens_of_each(seen).first_items(each(0, 2))
+  limits = Limits { linked: F64(linked) / 10.0, too_similar: F64(too_similar) / 10.0 }
+  weights: Weights? = if each(true, false) { weights_of(hefts) } else { none }
+  question = Question { tokens: tokens_of(asked), least_relevance: each(0.0, F32(least) / 10.0) }
+  check_rules(documents_of(sketches), budget, already_read, limits, weights, question)
+}
+
 // Low-numbered words are the commoner ones.
 fn random_tokens(edit rng: random.Rng) -> List<Text> {
   List.filled_by(1 + rng.below(6), _ => "w{rng.below(1 + rng.below(40))}")
@@ -231,6 +263,15 @@ test "extracts of fuller documents keep the rules, with weights from all over th
   weights = Weights { tokens: Map.of_pairs(listed), others: each(0.0, 1.0) }
   limits = Limits { linked: each(0.0, 0.1), too_similar: each(0.5, 1.0) }
   check_rules(documents, 100, already_read, limits, weights)
+}
+
+test "extracts of fuller documents keep the rules, with a question" {
+  var rng = random.new(each(1, 2, 3, 4, 5, 6))
+  documents = random_documents(edit rng)
+  already_read = List.filled_by(rng.below(3), _ => random_tokens(edit rng))
+  question = Question { tokens: random_tokens(edit rng), least_relevance: each(0.0, 0.15) }
+  limits = Limits { linked: each(0.0, 0.3), too_similar: 0.5 }
+  check_rules(documents, each(20, 1000), already_read, limits, question: question)
 }
 
 test "extracts of long, repetitive or barely linked passages keep the rules" {
