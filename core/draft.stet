@@ -9,9 +9,18 @@ import ./passages {
 pub data Excerpt { place: Place, passage: Passage }
 
 // Every call on one Draft has to be given the same documents.
-pub type Draft { pub readonly budget: Size, pub readonly length: Size, included: Set<Place> }
+pub type Draft {
+  pub readonly budget: Size,
+  pub readonly length: Size,
+  included: Set<Place>,
+  // Passages that were found not to fit with their dependencies. The draft only grows, so they
+  // never will, and nor will anything that depends on them.
+  too_long: Set<Place>,
+}
 
-pub fn Draft.new(budget: Size) -> Draft { Draft { budget, length: 0, included: Set() } }
+pub fn Draft.new(budget: Size) -> Draft {
+  Draft { budget, length: 0, included: Set(), too_long: Set() }
+}
 
 pub fn Draft.has(self, place: Place) -> Bool { @included.has(place) }
 
@@ -38,8 +47,8 @@ pub spec fn Draft.grows_into(self, documents: [Document], place: Place, larger: 
 }
 
 // Includes a passage with all that it depends on, and returns the dependencies that weren't
-// already in, in source order. It changes nothing and returns none if the passage is already in, if
-// they don't all fit, or if one of its near-duplicates is in or would come in with it.
+// already in, in source order. It includes nothing and returns none if the passage is already in,
+// if they don't all fit, or if one of its near-duplicates is in or would come in with it.
 pub fn Draft.offer(
   edit self,
   documents: [Document],
@@ -121,7 +130,12 @@ fn Draft.include(edit self, documents: [Document], places: [Place]) {
 //
 // All that's been found is checked before any more dependencies are followed. So a passage that
 // lists everything it depends on is refused from its own list, without reading all of theirs.
-fn Draft.needed_for(self, documents: [Document], place: Place, barred: Set<Place>) -> Set<Place>? {
+fn Draft.needed_for(
+  edit self,
+  documents: [Document],
+  place: Place,
+  barred: Set<Place>,
+) -> Set<Place>? {
   claim if result is some(needed) {
     needed.has(place) and total_length(documents, needed.keys()) <= @budget - @length
   }
@@ -179,7 +193,7 @@ fn Draft.needed_for(self, documents: [Document], place: Place, barred: Set<Place
     current = needed.key_at(checked)
     if barred.has(current) { return none }
     length = documents[current.document][current.passage].length
-    if length > room {
+    if length > room or @too_long.has(current) {
       spec counted = @included.keys() + needed.keys()[..checked + 1]
       prove every larger: List<Place> {
         if all_point_back(documents) and not @has(place) and @grows_into(documents, place, larger) {
@@ -189,6 +203,9 @@ fn Draft.needed_for(self, documents: [Document], place: Place, barred: Set<Place
         passages.part_is_no_longer(documents, counted, larger)
       }
 
+      // A question can leave a lot of room unspent, and each passage further down a long chain
+      // would otherwise follow it for as far as that reaches.
+      if current != place { @too_long.add(place) }
       return none
     }
 

@@ -24,6 +24,19 @@ test "a passage whose dependencies don't fit is refused, and brings none of them
   expect draft.length == 0 and draft.excerpts(story()).is_empty()
 }
 
+test "a passage that didn't fit stops those that depend on it, and no others" {
+  var draft = Draft.new(6)
+  expect draft.offer(story(), at(0, 2), []) is none
+  expect draft.offer(story(), at(0, 4), []) is none
+  expect draft.offer(story(), at(0, 3), []) == [at(0, 0)]
+}
+
+test "a passage that was refused as a repeat can still come in as context" {
+  var draft = Draft.new(13)
+  expect draft.offer(story(), at(0, 2), [at(0, 0)]) is none
+  expect draft.offer(story(), at(0, 4), []) == [at(0, 0), at(0, 2), at(0, 3)]
+}
+
 test "a dependency that's already in costs nothing more" {
   var draft = Draft.new(10)
   expect draft.offer(story(), at(0, 3), []) == [at(0, 0)]

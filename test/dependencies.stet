@@ -1,6 +1,7 @@
 // Checks that a summary stays quick when each passage lists everything that it depends on, whatever
-// the lists' order and whatever the reason that most passages are refused.
-import lexrank { Corpus, Document, Passage }
+// the lists' order and whatever the reason that most passages are refused. It also has to stay
+// quick when a question is about the far end of a long chain.
+import lexrank { Corpus, Document, Passage, Question }
 import random
 import tasks
 
@@ -46,22 +47,43 @@ fn is_quick(order: Order, refusal: Refusal) -> Bool {
     documents.push(List.filled(10, Passage { tokens: ["headline"], length: total / 2 }))
   }
 
-  corpus = Corpus(documents)
+  title = "{order.name}, {refusal.name}"
+  summarizes_in_time(title, Corpus(documents), refusal.budget, refusal.expected_length)
+}
+
+// Nothing that's relevant fits, so all of the budget is still there as each passage is tried.
+fn is_quick_down_a_chain() -> Bool {
+  chain = List.filled_by(50_000, position => {
+    depends_on: List<Size> = if position == 0 { [] } else { [position - 1] }
+    Passage { tokens: ["a{position}"], length: 1, depends_on }
+  })
+
+  question = Question { tokens: ["a25000"] }
+  summarizes_in_time("a question down a chain", Corpus([chain]), 25_000, 0, question)
+}
+
+fn summarizes_in_time(
+  title: Str,
+  corpus: Corpus,
+  budget: Size,
+  expected_length: Size,
+  question: Question? = none,
+) -> Bool {
   start = Clock.monotonic()
   extract = tasks.isolated(
     limits: limits,
-    () => corpus.summarize(refusal.budget),
+    () => corpus.summarize(budget, question: question),
   ) catch tasks.StopReport(_) {
-    Console.print("{order.name}, {refusal.name}: too slow")
+    Console.print("{title}: too slow")
     return false
   }
 
-  Console.print("{order.name}, {refusal.name}: {Clock.monotonic() - start}")
-  if extract.length != refusal.expected_length { panic("the extract's length is {extract.length}") }
+  Console.print("{title}: {Clock.monotonic() - start}")
+  if extract.length != expected_length { panic("the extract's length is {extract.length}") }
   true
 }
 
 fn main() -> u8 {
   slow_cases = Order.all.sum(order => Refusal.all.count(refusal => not is_quick(order, refusal)))
-  if slow_cases == 0 { 0 } else { 1 }
+  if is_quick_down_a_chain() and slow_cases == 0 { 0 } else { 1 }
 }
