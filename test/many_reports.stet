@@ -1,5 +1,5 @@
 // Summarizes fifty long reports, and a few awkward shapes of input, and prints the time each took.
-import lexrank { Corpus, Document, Extract, Options, Passage, Place }
+import lexrank { Corpus, Document, Extract, Options, Passage, Place, Question }
 import random
 
 const report_count = 50
@@ -76,10 +76,33 @@ fn check_brief_summary(title: Str, take reports: List<Document>, options: Option
   check(brief.length <= 200, "the budget holds")
 }
 
+// Asks one corpus about each story, and then about the commonest word.
+fn check_questions(take reports: List<Document>) {
+  corpus = Corpus(reports)
+  start = Clock.monotonic()
+  for story in 0..story_count {
+    question = Question { tokens: ["story{story}.0"] }
+    check(corpus.relevant_to(question).size == report_count, "each report is relevant once")
+    choices = corpus.summarize(200, question: question).choices
+    check(choices.all(choice => choice.place.passage == story), "only that story is told")
+    check(
+      choices.sum(choice => 1 + choice.stands_for.size) == report_count,
+      "the choices speak for just that story",
+    )
+  }
+
+  stop_word = Question { tokens: ["w1"] }
+  relevant = corpus.relevant_to(stop_word).size
+  check(relevant > report_count * report_size / 2, "a stop word makes most passages relevant")
+  check(corpus.summarize(200, question: stop_word).length <= 200, "the budget holds")
+  Console.print("{story_count + 1} questions: answered in {Clock.monotonic() - start}")
+}
+
 fn main() {
   total = report_size * report_count
   reports = fifty_reports(report_size)
   check_brief_summary("a brief summary", reports, Options {})
+  check_questions(reports)
 
   // At twice the size, filler leads unless `linked` is raised.
   check_brief_summary("longer reports", fifty_reports(2 * report_size), Options { linked: 0.3 })
