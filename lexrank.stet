@@ -136,6 +136,13 @@ pub fn Corpus.near_duplicates(self, place: Place) -> List<Place> {
 
 // The passages that are relevant to a question, in source order.
 pub fn Corpus.relevant_to(self, question: Question) -> List<RelevantPassage> {
+  claim every place: Place {
+    result.any(each => each.place == place) == (@has(place) and @relevance(question, place) > 0.0)
+  }
+
+  claim every each in result { each.relevance == @relevance(question, each.place) }
+  claim every i in 1..result.size { result[i - 1].place < result[i].place }
+
   relevances = @relevances(question)
   all = List.filled_by(relevances.size, number => {
     RelevantPassage { place: @numbering.places[number], relevance: relevances[number] }
@@ -159,6 +166,8 @@ pub fn Corpus.summarize(
   already_read: [List<Text>] = [],
   question: Question? = none,
 ) -> Extract {
+  spec relevances = @relevances(question)
+
   // The extract never exceeds its budget.
   claim result.length == result.excerpts.sum(excerpt => excerpt.passage.length)
   claim result.length <= budget
@@ -192,17 +201,21 @@ pub fn Corpus.summarize(
   // Nothing comes in as context unless its choice depends on it.
   claim @has_exact_context(result.choices)
 
-  // Each choice adds something, and scores best of those that could be chosen at its turn. The
-  // extract only stops when no other passage could be chosen.
-  claim @all_add_something(already_read, result.choices)
-  claim @all_are_best(budget, already_read, result.choices)
-  claim @is_complete(budget, already_read, result.choices)
+  // Each choice is relevant, adds something, and scores best of those that could be chosen at its
+  // turn. The extract only stops when no other passage could be chosen.
+  claim every choice in result.choices { @is_relevant(relevances, choice.place) }
+  claim @all_add_something(already_read, relevances, result.choices)
+  claim @all_are_best(budget, already_read, relevances, result.choices)
+  claim @is_complete(budget, already_read, relevances, result.choices)
 
-  // A passage outside the extract is under the choice that it's most strongly linked to, if any.
+  // A relevant passage outside the extract is under the choice that it's most strongly linked to,
+  // if any.
   claim every turn, choice in result.choices {
     every place: Place {
       choice.stands_for.has(place)
-        == (not brings(result.choices, place) and @speaks_for(result.choices, turn, place))
+        == (@is_relevant(relevances, place)
+          and not brings(result.choices, place)
+          and @speaks_for(result.choices, turn, place))
     }
   }
 
@@ -216,9 +229,11 @@ pub fn Corpus.summarize(
     @is_new(already_read, result.choices[..turn], choice.place)
   }
 
-  // A reader who has read nothing gets something, as long as some passage fits by itself.
+  // A reader who has read nothing gets something, as long as a relevant passage fits by itself.
   claim every place: Place {
-    if already_read.is_empty() and @fits_alone(budget, place) { not result.choices.is_empty() }
+    if already_read.is_empty() and @is_relevant(relevances, place) and @fits_alone(budget, place) {
+      not result.choices.is_empty()
+    }
   }
 
   // No passage is counted under two choices, or under one when it's in the extract.
@@ -230,31 +245,40 @@ pub fn Corpus.summarize(
   }
 
   var draft = Draft(budget)
-  relevances = @relevances(question)
-  choices = @choose(edit draft, already_read, relevances)
-  stands_for = @attribute(choices, draft, relevances)
+  found = @relevances(question)
+  choices = @choose(edit draft, already_read, found)
+  stands_for = @attribute(choices, draft, found)
   attributed =
     List.filled_by(choices.size, turn => Choice { ..choices[turn], stands_for: stands_for[turn] })
-  proof leaves_nothing_out(self, draft, already_read, choices, attributed)
+  proof leaves_nothing_out(self, draft, already_read, relevances, choices, attributed)
   proof speaks_the_same(self, choices, attributed)
   proof only_one_speaks(self, attributed)
-  proof does_no_harm(self, budget, already_read, attributed)
+  proof does_no_harm(self, budget, already_read, relevances, attributed)
   Extract { excerpts: draft.excerpts(@documents), choices: attributed, length: draft.length }
 }
 
 // Each passage's relevance, or 0 if it isn't relevant. With no question, all are fully relevant.
 fn Corpus.relevances(self, question: Question?) -> List<Relevance> {
+  claim result.size == @numbering.places.size
+  claim every number, place in @numbering.places { result[number] == @relevance(question, place) }
+
   asked = question else return List<Relevance>.filled(@numbering.places.size, 1.0)
-  matches = @index.links(asked.tokens, 0.0)
-  asking.relevances(@documents, @numbering, matches, asked.least_relevance)
+  matches = asking.matches_of(@index.links(asked.tokens, 0.0), @numbering.places.size)
+  prove every number, place in @numbering.places { matches[number] == @match_with(asked, place) }
+  needed = asking.best_needed(@documents, @numbering, matches)
+  prove every number, place in @numbering.places { needed[number] == @best_needed(asked, place) }
+  List.filled_by(matches.size, number => {
+    asking.relevance(matches[number], needed[number], asked.least_relevance)
+  })
 }
 
 fn Corpus.coverage_of(self, already_read: [List<Text>], relevances: [Relevance]) -> Coverage {
-  claim @is_coverage_of(result, already_read, [])
+  require relevances.size == @numbering.places.size
+  claim @is_coverage_of(result, already_read, relevances, [])
 
   var coverage = Coverage(relevances)
   for at, tokens in already_read {
-    invariant @is_coverage_of(coverage, already_read[..at], [])
+    invariant @is_coverage_of(coverage, already_read[..at], relevances, [])
 
     links = @index.links(tokens, @options.link_threshold())
     prove @are_links(links, tokens)
@@ -272,13 +296,17 @@ fn Corpus.choose(
   relevances: [Relevance],
 ) -> List<Choice> {
   proved require draft.is_sound(@documents) and every place: Place { not draft.has(place) }
+  require relevances.size == @numbering.places.size
   claim draft.budget == old draft.budget and draft.is_sound(@documents)
   claim every place: Place { draft.has(place) == brings(result, place) }
   claim every choice in result { @has(choice.place) }
   claim @avoids_repeats(result) and @has_exact_context(result)
-  claim @all_add_something(already_read, result)
-  claim @all_are_best(draft.budget, already_read, result)
-  claim every place in @numbering.places { @is_settled(draft, already_read, result, place) }
+  claim every choice in result { @is_relevant(relevances, choice.place) }
+  claim @all_add_something(already_read, relevances, result)
+  claim @all_are_best(draft.budget, already_read, relevances, result)
+  claim every place in @numbering.places {
+    @is_settled(draft, already_read, relevances, result, place)
+  }
 
   ranks = List.filled_by(@ranks.size, number => Rank(@ranks[number] * F64(relevances[number])))
   var coverage = @coverage_of(already_read, relevances), choices = List<Choice>()
@@ -289,27 +317,34 @@ fn Corpus.choose(
 
     // The draft and the coverage keep up with the choices.
     invariant every each: Place { draft.has(each) == brings(choices, each) }
-    invariant @is_coverage_of(coverage, already_read, choices)
+    invariant @is_coverage_of(coverage, already_read, relevances, choices)
 
     // No stored gain is too low, so a better passage can't be hidden further down the heap.
     invariant candidates.has_bounds(coverage, @links, ranks)
 
+    // Only a relevant passage is ever a candidate.
+    invariant every number, relevance in relevances {
+      if candidates.has(number) { relevance > 0.0 }
+    }
+
     // A passage only stops being a candidate for a reason that lasts.
     invariant every number, each in @numbering.places {
-      candidates.has(number) or @is_settled(draft, already_read, choices, each)
+      candidates.has(number) or @is_settled(draft, already_read, relevances, choices, each)
     }
 
     place = @numbering.places[best]
     spec earlier_draft = draft
     spec earlier_coverage = coverage
-    proof beats_the_rest(self, draft, coverage, already_read, choices, best)
+    proof beats_the_rest(self, draft, coverage, ranks, already_read, relevances, choices, best)
 
     // A passage that's refused now would be refused later too, since the draft only grows.
     context = draft.offer(@documents, place, @near_duplicates(place)) else continue
     choice = Choice { place, context }
     @cover(edit coverage, context + [place])
-    proof covers_one_more(self, earlier_coverage, coverage, already_read, choices, choice)
-    proof all_stay_settled(self, earlier_draft, draft, already_read, choices, choice)
+    proof covers_one_more(
+      self, earlier_coverage, coverage, ranks, already_read, relevances, choices, choice,
+    )
+    proof all_stay_settled(self, earlier_draft, draft, already_read, relevances, choices, choice)
     choices.push(choice)
   }
 
@@ -332,11 +367,14 @@ fn Corpus.attribute(
   draft: Draft,
   relevances: [Relevance],
 ) -> List<List<Place>> {
-  require choices.all(choice => @has(choice.place))
+  require choices.all(choice => @has(choice.place)), relevances.size == @numbering.places.size
   claim result.size == choices.size and every places in result { in_source_order(places) }
   claim every turn, places in result {
     every place: Place {
-      places.has(place) == (not draft.has(place) and @speaks_for(choices, turn, place))
+      places.has(place)
+        == (@is_relevant(relevances, place)
+          and not draft.has(place)
+          and @speaks_for(choices, turn, place))
     }
   }
 
@@ -348,7 +386,10 @@ fn Corpus.attribute(
   groups = attribution.attribute(links, is_skipped)
   prove every turn, numbers in groups {
     every number, place in @numbering.places {
-      numbers.has(number) == (not draft.has(place) and @speaks_for(choices, turn, place))
+      numbers.has(number)
+        == (@is_relevant(relevances, place)
+          and not draft.has(place)
+          and @speaks_for(choices, turn, place))
     }
   } by {
     nearest_choice_speaks(self, choices, links, turn, number)

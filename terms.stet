@@ -33,6 +33,62 @@ spec fn Corpus.are_links(self, links: [Link], tokens: [Text]) -> Bool {
     }
 }
 
+// How well the passage matches a question. No threshold applies.
+spec fn Corpus.match_with(self, question: Question, place: Place) -> F32 {
+  opaque
+
+  claim result >= 0.0
+
+  alike = @similarity(question.tokens, place)
+  if alike > 0.0 { alike } else { 0.0 }
+}
+
+// The best match among all that the passage depends on, directly or not.
+spec fn Corpus.best_needed(self, question: Question, place: Place) -> F32 {
+  opaque
+
+  claim result >= 0.0
+  claim every other in @numbering.places {
+    if needs(@documents, place, other) { @match_with(question, other) <= result }
+  }
+
+  claim result == 0.0 or any other in @numbering.places {
+    needs(@documents, place, other) and @match_with(question, other) == result
+  }
+
+  needed = @numbering.places.filter(other => needs(@documents, place, other))
+  needed.map(other => @match_with(question, other)).max() else 0.0
+}
+
+// The passage's relevance, or 0 if it isn't relevant. With no question, it's fully relevant.
+spec fn Corpus.relevance(self, question: Question?, place: Place) -> F32 {
+  opaque
+
+  asked = question else return 1.0
+  relevance = max(@match_with(asked, place), @best_needed(asked, place) / 2.0)
+  if relevance >= asked.least_relevance { relevance } else { 0.0 }
+}
+
+// Whether the passage is relevant, going by a list that has each one's `relevance`.
+spec fn Corpus.is_relevant(self, relevances: [Relevance], place: Place) -> Bool {
+  opaque
+
+  claim every number, each in @numbering.places {
+    if each == place {
+      result == (number < relevances.size and relevances[number] > 0.0)
+    }
+  }
+
+  number = @numbering.places.find(place) else return false
+  number < relevances.size and relevances[number] > 0.0
+}
+
+// Each passage counts for its rank times its relevance.
+spec fn Corpus.are_ranks_for(self, ranks: [Rank], relevances: [Relevance]) -> Bool {
+  ranks.size == relevances.size == @ranks.size
+    and every number, rank in ranks { rank == @ranks[number] * F64(relevances[number]) }
+}
+
 // Whether one of these choices puts the passage in the extract, as itself or as its context.
 spec fn brings(choices: [Choice], place: Place) -> Bool {
   choices.any(choice => choice.place == place or choice.context.has(place))
@@ -90,84 +146,108 @@ spec fn Corpus.is_covered(
     }
 }
 
-// Each passage's level is its strongest link to anything that was read or brought in, or else 0.1.
+// A relevant passage's level is its strongest link to anything that was read or brought in, or else
+// 0.1. Any other's is 1, which nothing can raise.
 spec fn Corpus.is_coverage_of(
   self,
   coverage: Coverage,
   already_read: [List<Text>],
+  relevances: [Relevance],
   choices: [Choice],
 ) -> Bool {
   coverage.levels.size == @numbering.places.size and every number, place in @numbering.places {
     level = coverage.levels[number]
-    @is_covered(already_read, choices, place, level)
-      and already_read.all(tokens => @strength(tokens, place) <= level)
-      and every other: Place {
-        if brings(choices, other) { @strength(tokens_at(@documents, other), place) <= level }
-      }
+    if @is_relevant(relevances, place) {
+      @is_covered(already_read, choices, place, level)
+        and already_read.all(tokens => @strength(tokens, place) <= level)
+        and every other: Place {
+          if brings(choices, other) { @strength(tokens_at(@documents, other), place) <= level }
+        }
+    } else {
+      level == 1.0
+    }
   }
 }
 
-// Some passage is more strongly linked to this one than to anything that was read or brought in.
+// Some relevant passage is more strongly linked to this one than to anything that was read or
+// brought in.
 spec fn Corpus.adds_something(
   self,
   already_read: [List<Text>],
+  relevances: [Relevance],
   choices: [Choice],
   place: Place,
 ) -> Bool {
   opaque
   any other in @numbering.places {
-    not @is_covered(already_read, choices, other, @strength(tokens_at(@documents, place), other))
+    @is_relevant(relevances, other)
+      and not @is_covered(
+        already_read,
+        choices,
+        other,
+        @strength(tokens_at(@documents, place), other),
+      )
   }
 }
 
-spec fn Corpus.all_add_something(self, already_read: [List<Text>], choices: [Choice]) -> Bool {
-  every turn, choice in choices { @adds_something(already_read, choices[..turn], choice.place) }
+spec fn Corpus.all_add_something(
+  self,
+  already_read: [List<Text>],
+  relevances: [Relevance],
+  choices: [Choice],
+) -> Bool {
+  every turn, choice in choices {
+    @adds_something(already_read, relevances, choices[..turn], choice.place)
+  }
 }
 
 spec fn Corpus.all_are_best(
   self,
   budget: Size,
   already_read: [List<Text>],
+  relevances: [Relevance],
   choices: [Choice],
 ) -> Bool {
   every turn, choice in choices {
-    @is_best(budget, already_read, choices[..turn], choice.place)
+    @is_best(budget, already_read, relevances, choices[..turn], choice.place)
   }
 }
 
 // No passage that could be chosen next scores higher than this one, and no earlier one ties with
-// it. Only one set of levels meets `is_coverage_of`, so the `any` just names it.
+// it. Only one set of levels meets `is_coverage_of`, and one of ranks `are_ranks_for`, so each
+// `any` just names it.
 spec fn Corpus.is_best(
   self,
   budget: Size,
   already_read: [List<Text>],
+  relevances: [Relevance],
   choices: [Choice],
   place: Place,
 ) -> Bool {
   opaque
   own = @numbering.places.find(place) else return false
   any coverage: Coverage {
-    @is_coverage_of(coverage, already_read, choices)
-      and @wins(coverage, budget, already_read, choices, own)
+    @is_coverage_of(coverage, already_read, relevances, choices) and any ranks: List<Rank> {
+      @are_ranks_for(ranks, relevances)
+        and @wins(coverage, ranks, budget, already_read, relevances, choices, own)
+    }
   }
 }
 
 spec fn Corpus.wins(
   self,
   coverage: Coverage,
+  ranks: [Rank],
   budget: Size,
   already_read: [List<Text>],
+  relevances: [Relevance],
   choices: [Choice],
   own: Int,
 ) -> Bool {
   0 <= own < @links.size and every number, rival in @numbering.places {
-    if not brings(choices, rival) and @could_choose(budget, already_read, choices, rival) {
-      beats(
-        own,
-        coverage.score(@links[own], @ranks),
-        number,
-        coverage.score(@links[number], @ranks),
-      )
+    if not brings(choices, rival)
+        and @could_choose(budget, already_read, relevances, choices, rival) {
+      beats(own, coverage.score(@links[own], ranks), number, coverage.score(@links[number], ranks))
     }
   }
 }
@@ -177,21 +257,23 @@ spec fn Corpus.is_complete(
   self,
   budget: Size,
   already_read: [List<Text>],
+  relevances: [Relevance],
   choices: [Choice],
 ) -> Bool {
   every place: Place {
     if @has(place) and not brings(choices, place) {
-      not @could_choose(budget, already_read, choices, place)
+      not @could_choose(budget, already_read, relevances, choices, place)
     }
   }
 }
 
 // With this passage and all that it depends on, the extract would be within the budget and have
-// nothing that's too similar to it. And the passage would add something.
+// nothing that's too similar to it. And the passage is relevant, and would add something.
 spec fn Corpus.could_choose(
   self,
   budget: Size,
   already_read: [List<Text>],
+  relevances: [Relevance],
   choices: [Choice],
   place: Place,
 ) -> Bool {
@@ -201,7 +283,8 @@ spec fn Corpus.could_choose(
 
   total_length(@documents, larger) <= budget
     and not larger.any(other => @is_too_similar(place, other))
-    and @adds_something(already_read, choices, place)
+    and @is_relevant(relevances, place)
+    and @adds_something(already_read, relevances, choices, place)
 }
 
 // The passage has a token that isn't ignored, and its tokens aren't just those of one that was read

@@ -24,10 +24,12 @@ pub fn Draft.new(budget: Size) -> Draft {
 
 pub fn Draft.has(self, place: Place) -> Bool { @included.has(place) }
 
-// The draft is within its budget, and has everything that its passages depend on.
+// The draft is within its budget, and has everything that its passages depend on. What it
+// remembers as too long really is.
 pub spec fn Draft.is_sound(self, documents: [Document]) -> Bool {
   @length == total_length(documents, @included.keys())
     and @length <= @budget
+    and (every place in @too_long { @lacks_room_for(documents, place) })
     and every place in @included {
       every other in dependencies(documents, place) { @has(other) }
     }
@@ -56,8 +58,8 @@ pub fn Draft.offer(
   near_duplicates: [Place],
 ) -> List<Place>? {
   claim @budget == old @budget
-  claim if (old self).is_sound(documents) { @is_sound(documents) }
-  claim if result is none { identical(self, old self) }
+  claim if (old self).is_sound(documents) and all_point_back(documents) { @is_sound(documents) }
+  claim if result is none { identical(self, Draft { ..old self, too_long: @too_long }) }
   claim if result is some(context) {
     every each: Place {
       @has(each) == ((old self).has(each) or each == place or context.has(each))
@@ -136,6 +138,11 @@ fn Draft.needed_for(
   place: Place,
   barred: Set<Place>,
 ) -> Set<Place>? {
+  claim identical(self, Draft { ..old self, too_long: @too_long })
+  claim if (old self).is_sound(documents) and all_point_back(documents) and not @has(place) {
+    @is_sound(documents)
+  }
+
   claim if result is some(needed) {
     needed.has(place) and total_length(documents, needed.keys()) <= @budget - @length
   }
@@ -154,7 +161,7 @@ fn Draft.needed_for(
     every each in needed { each == place or needs(documents, place, each) }
   }
 
-  claim if @is_sound(documents)
+  claim if (old self).is_sound(documents)
       and all_point_back(documents)
       and not @has(place)
       and result is none {

@@ -1,7 +1,7 @@
 // Works out how much each passage has to do with a question.
 import ./numbering as numberings { Numbering }
-import ./passages { Document, Place }
-import ./similarity { Link }
+import ./passages { Document, Place, all_point_back, dependencies, exists, needs }
+import ./similarity { Link, is_row }
 
 // A passage's own similarity to a question, which is called its match, or half the best match among
 // all that it depends on, whichever is greater.
@@ -14,35 +14,68 @@ pub data Question {
   least_relevance: Relevance = 0.0,
 }
 
-// Returns each passage's relevance, or 0 if that's under `least`, given the question's links to
-// every passage that it matches at all.
-pub fn relevances(
-  documents: [Document],
-  numbering: Numbering,
-  links: [Link],
-  least: Relevance,
-) -> List<Relevance> {
-  var matches = List<Relevance>.filled(numbering.places.size, 0.0)
-  for link in links { matches[link.to] = link.strength }
+// A passage's relevance, or 0 if it isn't relevant, given its own match and the best that it needs.
+pub fn relevance(own: Relevance, needed: Relevance, least: Relevance) -> Relevance {
+  greater = max(own, needed / 2.0)
+  if greater >= least { greater } else { 0.0 }
+}
 
-  needed = best_needed(documents, numbering, matches)
-  List.filled_by(matches.size, number => {
-    relevance = max(matches[number], needed[number] / 2.0)
-    Relevance(if relevance >= least { relevance } else { 0.0 })
-  })
+// For each passage, the strength of the link to it, or 0 if there's none.
+pub fn matches_of(links: [Link], passage_count: Size) -> List<Relevance> {
+  claim result.size == passage_count
+  claim if is_row(links, passage_count) {
+    every link in links { result[link.to] == link.strength }
+  }
+
+  claim every number, strength in result { strength == 0.0 or links.any(link => link.to == number) }
+
+  var matches = List<Relevance>.filled(passage_count, 0.0)
+  for link in links { matches[link.to] = link.strength }
+  matches
 }
 
 // For each passage, the best match among all that it depends on, directly or not. Dependencies
 // point back, so one pass in source order is enough, however long a chain is.
-fn best_needed(
+pub fn best_needed(
   documents: [Document],
   numbering: Numbering,
   matches: [Relevance],
 ) -> List<Relevance> {
+  spec is_valid = all_point_back(documents)
+    and matches.size == numbering.places.size
+    and every place: Place { numbering.places.has(place) == exists(documents, place) }
+  claim result.size == numbering.places.size
+  claim if is_valid {
+    every number, best in result {
+      is_best_needed(documents, numbering.places, matches, numbering.places[number], best)
+    }
+  }
+
   var needed = List<Relevance>()
-  for place in numbering.places {
+  for at, place in numbering.places {
+    invariant needed.size == at
+    invariant if is_valid {
+      every number, best in needed {
+        is_best_needed(documents, numbering.places, matches, numbering.places[number], best)
+      }
+    }
+
     var best: Relevance = 0.0
-    for passage in documents[place.document][place.passage].depends_on {
+    for done, passage in documents[place.document][place.passage].depends_on {
+      invariant if is_valid {
+        every number, other in numbering.places {
+          if leads_to(documents, dependencies(documents, place)[..done], other) {
+            matches[number] <= best
+          }
+        }
+      }
+
+      invariant if is_valid {
+        best == 0.0 or any number, other in numbering.places {
+          needs(documents, place, other) and matches[number] == best
+        }
+      }
+
       direct = numbering.number(Place { document: place.document, passage })
       best = max(best, max(matches[direct], needed[direct]))
     }
@@ -51,4 +84,25 @@ fn best_needed(
   }
 
   needed
+}
+
+// Nothing that the passage depends on has a better match, and one has this, unless it's 0.
+pub spec fn is_best_needed(
+  documents: [Document],
+  places: [Place],
+  matches: [Relevance],
+  place: Place,
+  best: F32,
+) -> Bool {
+  matches.size == places.size
+    and (every number, other in places {
+      if needs(documents, place, other) { matches[number] <= best }
+    })
+    and (best == 0.0
+      or any number, other in places { needs(documents, place, other) and matches[number] == best })
+}
+
+// The other passage is one of these, or one of them depends on it.
+spec fn leads_to(documents: [Document], places: [Place], other: Place) -> Bool {
+  any place in places { place == other or needs(documents, place, other) }
 }

@@ -27,6 +27,7 @@ spec fn Corpus.is_settled(
   self,
   draft: Draft,
   already_read: [List<Text>],
+  relevances: [Relevance],
   choices: [Choice],
   place: Place,
 ) -> Bool {
@@ -35,7 +36,8 @@ spec fn Corpus.is_settled(
     or (any other: Place {
       @is_too_similar(place, other) and (draft.has(other) or needs(@documents, place, other))
     })
-    or not @adds_something(already_read, choices, place)
+    or not @is_relevant(relevances, place)
+    or not @adds_something(already_read, relevances, choices, place)
 }
 
 // The test that drops a candidate is the one that `adds_something` describes.
@@ -43,16 +45,17 @@ proof fn covered_adds_nothing(
   corpus: Corpus,
   coverage: Coverage,
   already_read: [List<Text>],
+  relevances: [Relevance],
   choices: [Choice],
   number: Int,
 ) {
-  about corpus.is_coverage_of(coverage, already_read, choices), corpus.links[number]
+  about corpus.is_coverage_of(coverage, already_read, relevances, choices), corpus.links[number]
 
-  require corpus.is_coverage_of(coverage, already_read, choices),
+  require corpus.is_coverage_of(coverage, already_read, relevances, choices),
     0 <= number < corpus.numbering.places.size
 
   claim coverage.covers(corpus.links[number])
-    != corpus.adds_something(already_read, choices, corpus.numbering.places[number])
+    != corpus.adds_something(already_read, relevances, choices, corpus.numbering.places[number])
 
   prove corpus.are_links(
     corpus.links[number],
@@ -77,17 +80,17 @@ proof fn covers_one_more(
   corpus: Corpus,
   before: Coverage,
   after: Coverage,
+  ranks: [Rank],
   already_read: [List<Text>],
+  relevances: [Relevance],
   earlier: [Choice],
   choice: Choice,
 ) {
-  require corpus.is_coverage_of(before, already_read, earlier)
+  require corpus.is_coverage_of(before, already_read, relevances, earlier)
   require corpus.is_raised_by(before, after, choice.context + [choice.place])
-  claim corpus.is_coverage_of(after, already_read, earlier + [choice])
-  claim every row in corpus.links {
-    after.score(row, corpus.ranks) <= before.score(row, corpus.ranks)
-  } by {
-    scores_only_fall(before, after, row, corpus.ranks)
+  claim corpus.is_coverage_of(after, already_read, relevances, earlier + [choice])
+  claim every row in corpus.links { after.score(row, ranks) <= before.score(row, ranks) } by {
+    scores_only_fall(before, after, row, ranks)
   }
 
   prove every each: Place {
@@ -102,6 +105,7 @@ proof fn all_stay_settled(
   before: Draft,
   after: Draft,
   already_read: [List<Text>],
+  relevances: [Relevance],
   earlier: [Choice],
   choice: Choice,
 ) {
@@ -111,8 +115,8 @@ proof fn all_stay_settled(
     }
 
   claim every place in corpus.numbering.places {
-    if corpus.is_settled(before, already_read, earlier, place) {
-      corpus.is_settled(after, already_read, earlier + [choice], place)
+    if corpus.is_settled(before, already_read, relevances, earlier, place) {
+      corpus.is_settled(after, already_read, relevances, earlier + [choice], place)
     }
   }
 
@@ -125,13 +129,14 @@ proof fn all_stay_settled(
 proof fn adds_the_same(
   corpus: Corpus,
   already_read: [List<Text>],
+  relevances: [Relevance],
   a: [Choice],
   b: [Choice],
   place: Place,
 ) {
   require every each: Place { brings(a, each) == brings(b, each) }
-  claim corpus.adds_something(already_read, a, place)
-    == corpus.adds_something(already_read, b, place)
+  claim corpus.adds_something(already_read, relevances, a, place)
+    == corpus.adds_something(already_read, relevances, b, place)
 }
 
 // The loop's reasons for passing over a passage are the rules' reasons.
@@ -139,6 +144,7 @@ proof fn settled_is_not_chosen(
   corpus: Corpus,
   draft: Draft,
   already_read: [List<Text>],
+  relevances: [Relevance],
   choices: [Choice],
   place: Place,
 ) {
@@ -147,8 +153,9 @@ proof fn settled_is_not_chosen(
     if draft.has(each) { corpus.has(each) }
   }
 
-  require corpus.has(place), corpus.is_settled(draft, already_read, choices, place)
-  claim draft.has(place) or not corpus.could_choose(draft.budget, already_read, choices, place)
+  require corpus.has(place), corpus.is_settled(draft, already_read, relevances, choices, place)
+  claim draft.has(place)
+    or not corpus.could_choose(draft.budget, already_read, relevances, choices, place)
 
   larger = corpus.numbering.places.filter(each => {
     brings(choices, each) or each == place or needs(corpus.documents, place, each)
@@ -163,10 +170,11 @@ proof fn settled_is_not_chosen(
 proof fn what_adds_is_new(
   corpus: Corpus,
   already_read: [List<Text>],
+  relevances: [Relevance],
   choices: [Choice],
   place: Place,
 ) {
-  claim if corpus.adds_something(already_read, choices, place) {
+  claim if corpus.adds_something(already_read, relevances, choices, place) {
     corpus.is_new(already_read, choices, place)
   }
 }
@@ -176,11 +184,13 @@ proof fn could_open_with(
   corpus: Corpus,
   budget: Size,
   already_read: [List<Text>],
+  relevances: [Relevance],
   choices: [Choice],
   place: Place,
 ) {
   require already_read.is_empty(), choices.is_empty(), corpus.fits_alone(budget, place)
-  claim corpus.could_choose(budget, already_read, choices, place)
+  require corpus.is_relevant(relevances, place)
+  claim corpus.could_choose(budget, already_read, relevances, choices, place)
 
   larger = corpus.numbering.places.filter(each => {
     brings(choices, each) or each == place or needs(corpus.documents, place, each)
@@ -240,6 +250,7 @@ proof fn leaves_nothing_out(
   corpus: Corpus,
   draft: Draft,
   already_read: [List<Text>],
+  relevances: [Relevance],
   bare: [Choice],
   attributed: [Choice],
 ) {
@@ -253,23 +264,24 @@ proof fn leaves_nothing_out(
     if draft.has(place) { corpus.has(place) }
   }
 
-  require corpus.all_add_something(already_read, bare)
+  require corpus.all_add_something(already_read, relevances, bare)
   require every place in corpus.numbering.places {
-    corpus.is_settled(draft, already_read, bare, place)
+    corpus.is_settled(draft, already_read, relevances, bare, place)
   }
 
-  require corpus.all_are_best(draft.budget, already_read, bare)
-  claim corpus.all_add_something(already_read, attributed)
-  claim corpus.all_are_best(draft.budget, already_read, attributed)
-  claim corpus.is_complete(draft.budget, already_read, attributed)
+  require corpus.all_are_best(draft.budget, already_read, relevances, bare)
+  claim corpus.all_add_something(already_read, relevances, attributed)
+  claim corpus.all_are_best(draft.budget, already_read, relevances, attributed)
+  claim corpus.is_complete(draft.budget, already_read, relevances, attributed)
 
   prove every turn, choice in attributed {
-    corpus.is_best(draft.budget, already_read, attributed[..turn], choice.place)
+    corpus.is_best(draft.budget, already_read, relevances, attributed[..turn], choice.place)
   } by {
     best_is_the_same(
       corpus,
       draft.budget,
       already_read,
+      relevances,
       bare[..turn],
       attributed[..turn],
       choice.place,
@@ -277,33 +289,43 @@ proof fn leaves_nothing_out(
   }
 
   prove every turn, choice in attributed {
-    corpus.adds_something(already_read, attributed[..turn], choice.place)
+    corpus.adds_something(already_read, relevances, attributed[..turn], choice.place)
   } by {
-    adds_the_same(corpus, already_read, bare[..turn], attributed[..turn], choice.place)
+    adds_the_same(corpus, already_read, relevances, bare[..turn], attributed[..turn], choice.place)
   }
 
   prove every place in corpus.numbering.places {
     brings(attributed, place)
-      or not corpus.could_choose(draft.budget, already_read, attributed, place)
+      or not corpus.could_choose(draft.budget, already_read, relevances, attributed, place)
   } by {
-    adds_the_same(corpus, already_read, bare, attributed, place)
-    settled_is_not_chosen(corpus, draft, already_read, attributed, place)
+    adds_the_same(corpus, already_read, relevances, bare, attributed, place)
+    settled_is_not_chosen(corpus, draft, already_read, relevances, attributed, place)
   }
 }
 
-proof fn does_no_harm(corpus: Corpus, budget: Size, already_read: [List<Text>], choices: [Choice]) {
-  require corpus.all_add_something(already_read, choices),
-    corpus.is_complete(budget, already_read, choices)
+proof fn does_no_harm(
+  corpus: Corpus,
+  budget: Size,
+  already_read: [List<Text>],
+  relevances: [Relevance],
+  choices: [Choice],
+) {
+  require corpus.all_add_something(already_read, relevances, choices),
+    corpus.is_complete(budget, already_read, relevances, choices)
   claim every turn, choice in choices {
     corpus.is_new(already_read, choices[..turn], choice.place)
   } by {
-    what_adds_is_new(corpus, already_read, choices[..turn], choice.place)
+    what_adds_is_new(corpus, already_read, relevances, choices[..turn], choice.place)
   }
 
   claim every place: Place {
-    if already_read.is_empty() and corpus.fits_alone(budget, place) { not choices.is_empty() }
+    if already_read.is_empty()
+        and corpus.is_relevant(relevances, place)
+        and corpus.fits_alone(budget, place) {
+      not choices.is_empty()
+    }
   } by {
-    could_open_with(corpus, budget, already_read, choices, place)
+    could_open_with(corpus, budget, already_read, relevances, choices, place)
   }
 }
 
@@ -312,37 +334,48 @@ proof fn beats_the_rest(
   corpus: Corpus,
   draft: Draft,
   coverage: Coverage,
+  ranks: [Rank],
   already_read: [List<Text>],
+  relevances: [Relevance],
   choices: [Choice],
   best: Int,
 ) {
-  require 0 <= best < corpus.links.size, corpus.is_coverage_of(coverage, already_read, choices)
+  require corpus.are_ranks_for(ranks, relevances)
+  require 0 <= best < corpus.links.size,
+    corpus.is_coverage_of(coverage, already_read, relevances, choices)
   require every place: Place { draft.has(place) == brings(choices, place) }
   require every place: Place {
     if draft.has(place) { corpus.has(place) }
   }
 
   require every number, rival in corpus.numbering.places {
-    corpus.is_settled(draft, already_read, choices, rival)
+    corpus.is_settled(draft, already_read, relevances, choices, rival)
       or beats(
         best,
-        coverage.score(corpus.links[best], corpus.ranks),
+        coverage.score(corpus.links[best], ranks),
         number,
-        coverage.score(corpus.links[number], corpus.ranks),
+        coverage.score(corpus.links[number], ranks),
       )
   }
 
-  claim corpus.is_best(draft.budget, already_read, choices, corpus.numbering.places[best])
+  claim corpus.is_best(
+    draft.budget,
+    already_read,
+    relevances,
+    choices,
+    corpus.numbering.places[best],
+  )
 
   prove every rival in corpus.numbering.places {
-    if corpus.is_settled(draft, already_read, choices, rival) {
-      draft.has(rival) or not corpus.could_choose(draft.budget, already_read, choices, rival)
+    if corpus.is_settled(draft, already_read, relevances, choices, rival) {
+      draft.has(rival)
+        or not corpus.could_choose(draft.budget, already_read, relevances, choices, rival)
     }
   } by {
-    settled_is_not_chosen(corpus, draft, already_read, choices, rival)
+    settled_is_not_chosen(corpus, draft, already_read, relevances, choices, rival)
   }
 
-  prove corpus.wins(coverage, draft.budget, already_read, choices, best)
+  prove corpus.wins(coverage, ranks, draft.budget, already_read, relevances, choices, best)
 }
 
 // Which passage is best depends only on which passages are in.
@@ -350,24 +383,25 @@ proof fn best_is_the_same(
   corpus: Corpus,
   budget: Size,
   already_read: [List<Text>],
+  relevances: [Relevance],
   a: [Choice],
   b: [Choice],
   place: Place,
 ) {
   require every each: Place { brings(a, each) == brings(b, each) }
-  claim if corpus.is_best(budget, already_read, a, place) {
-    corpus.is_best(budget, already_read, b, place)
+  claim if corpus.is_best(budget, already_read, relevances, a, place) {
+    corpus.is_best(budget, already_read, relevances, b, place)
   }
 
   prove every rival in corpus.numbering.places {
-    corpus.could_choose(budget, already_read, a, rival)
-      == corpus.could_choose(budget, already_read, b, rival)
+    corpus.could_choose(budget, already_read, relevances, a, rival)
+      == corpus.could_choose(budget, already_read, relevances, b, rival)
   } by {
-    adds_the_same(corpus, already_read, a, b, rival)
+    adds_the_same(corpus, already_read, relevances, a, b, rival)
   }
 
   prove every coverage: Coverage {
-    corpus.is_coverage_of(coverage, already_read, a)
-      == corpus.is_coverage_of(coverage, already_read, b)
+    corpus.is_coverage_of(coverage, already_read, relevances, a)
+      == corpus.is_coverage_of(coverage, already_read, relevances, b)
   }
 }
