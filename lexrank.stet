@@ -12,7 +12,7 @@ import ./core/numbering as numberings { Numbering }
 import ./core/passages { all_point_back, exists, in_source_order, needs, tokens_at, total_length }
 import ./core/relevance as asking
 import ./core/similarity { Index, Link, beats, is_row, meets }
-import ./core/weights as weighing { is_blank }
+import ./core/weights as weighing { is_blank, is_ignored }
 
 pub type Passage = passages.Passage
 pub type Document = passages.Document
@@ -80,6 +80,11 @@ pub type Corpus {
   claim @index.passage_count == @links.size == @ranks.size == @numbering.places.size
   claim every number, place in @numbering.places {
     @index.are_links(@links[number], tokens_at(@documents, place), @options.link_threshold())
+  }
+  claim every number, place in @numbering.places {
+    every token: Text {
+      if @index.lists(token, number) { tokens_at(@documents, place).has(token) }
+    }
   }
 
 // Links and ranks the documents' passages. It takes time in proportion to the square of their
@@ -229,6 +234,13 @@ pub fn Corpus.summarize(
     @is_new(already_read, result.choices[..turn], choice.place)
   }
 
+  // Nothing is chosen or stood for that has nothing to do with the question.
+  claim if question is some(asked) {
+    every choice in result.choices {
+      @bears_on(asked, choice.place) and choice.stands_for.all(place => @bears_on(asked, place))
+    }
+  }
+
   // A reader who has read nothing gets something, as long as a relevant passage fits by itself.
   claim every place: Place {
     if already_read.is_empty() and @is_relevant(relevances, place) and @fits_alone(budget, place) {
@@ -253,6 +265,7 @@ pub fn Corpus.summarize(
   proof leaves_nothing_out(self, draft, already_read, relevances, choices, attributed)
   proof speaks_the_same(self, choices, attributed)
   proof only_one_speaks(self, attributed)
+  proof relevant_bears_on(self, question)
   proof does_no_harm(self, budget, already_read, relevances, attributed)
   Extract { excerpts: draft.excerpts(@documents), choices: attributed, length: draft.length }
 }

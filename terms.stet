@@ -307,3 +307,18 @@ spec fn Corpus.fits_alone(self, budget: Size, place: Place) -> Bool {
     and passage.length <= budget
     and @similarity(passage.tokens, place) == 1.0
 }
+
+// The passage has one of the question's tokens, and that token doesn't weigh 0.
+spec fn Corpus.mentions(self, question: Question, place: Place) -> Bool {
+  any token in question.tokens {
+    tokens_at(@documents, place).has(token) and not is_ignored(token, @options.weights)
+  }
+}
+
+// The passage mentions the question, or depends on one that does.
+spec fn Corpus.bears_on(self, question: Question, place: Place) -> Bool {
+  opaque
+  @mentions(question, place) or any other: Place {
+    needs(@documents, place, other) and @mentions(question, other)
+  }
+}

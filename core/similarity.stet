@@ -1,7 +1,7 @@
 // Measures how alike passages are, as the cosine of their vectors of token weights. A token's
 // weight in a passage is its count times the caller's weight for it, or else times its rarity, as
 // in TF-IDF.
-import ./weights as weighing { Weights, is_blank }
+import ./weights as weighing { Weights, is_blank, is_ignored }
 
 // Rarity is judged as if this many unrelated passages had been supplied too. Otherwise a token that
 // every passage has would weigh nothing, and two copies of a sentence with nothing else beside them
@@ -31,6 +31,7 @@ pub type Index {
 // Indexes passages by their tokens, and numbers them in the order given.
 pub fn Index.new(passages: [[Text]], take weights: Weights? = none) -> Index {
   claim result.passage_count == passages.size and identical(result.weights, old weights)
+  claim result.lists_only(passages)
 
   var frequencies = Map<Text, Int>()
   for tokens in passages {
@@ -46,13 +47,22 @@ pub fn Index.new(passages: [[Text]], take weights: Weights? = none) -> Index {
   }
 
   for token, frequency in frequencies {
+    invariant index.rarities.size == index.postings.size
+      and index.postings.all(list => list.is_empty())
+    invariant every _, term in index.terms { term < index.rarities.size }
+    invariant index.has_distinct_terms()
+
     index.terms[token] = index.rarities.size
     index.rarities.push(rarity(frequency, passages.size))
     index.postings.push([])
   }
 
   for number, tokens in passages {
+    invariant index.lists_only(passages)
+
     for (term, weight) in index.unit_vector(tokens) {
+      invariant index.lists_only(passages)
+
       index.postings[term].push(Posting { passage: u32(number), weight })
     }
   }
@@ -97,10 +107,47 @@ pub fn Index.links(self, tokens: [Text], threshold: F32) -> List<Link> {
 // since the arithmetic in `cosines` is only tested.
 pub spec fn Index.similarity(self, tokens: [Text], number: Int) -> F32 {
   claim if is_blank(tokens, @weights) { result == 0.0 }
+  claim if result > 0.0 { @shares(tokens, number) }
 
   // A type's claim can only call code that may panic by asking whether it returns.
   if @cosines(tokens) returns cosines { return F32(cosines.get(number) else 0.0) }
   0.0
+}
+
+// The passage with this number is indexed under this token.
+pub spec fn Index.lists(self, token: Text, number: Int) -> Bool {
+  @terms.get(token) is some(term)
+    and term < @postings.size
+    and @postings[term].any(posting => posting.passage == number)
+}
+
+// No passage is indexed under a token that it doesn't have.
+pub spec fn Index.lists_only(self, passages: [[Text]]) -> Bool {
+  every number, tokens in passages {
+    every token: Text {
+      if @lists(token, number) { tokens.has(token) }
+    }
+  }
+}
+
+// The passage is indexed under one of these tokens that doesn't weigh 0.
+pub spec fn Index.shares(self, tokens: [Text], number: Int) -> Bool {
+  any token in tokens { not is_ignored(token, @weights) and @lists(token, number) }
+}
+
+spec fn Index.has_distinct_terms(self) -> Bool {
+  every token, term in @terms {
+    every other, other_term in @terms {
+      if term == other_term { token == other }
+    }
+  }
+}
+
+// The term is that of one of these tokens that doesn't weigh 0.
+spec fn Index.is_term_of(self, term: Int, tokens: [Text]) -> Bool {
+  any token in tokens {
+    not is_ignored(token, @weights) and @terms.get(token) is some(own) and own == term
+  }
 }
 
 // Passages with no token in common meet no threshold, even one of 0.
@@ -136,6 +183,7 @@ pub spec fn Index.are_links(self, links: [Link], tokens: [Text], threshold: F32)
 fn Index.cosines(self, tokens: [Text]) -> List<F64> {
   claim result.size == @passage_count
   claim if is_blank(tokens, @weights) { result.all(cosine => cosine == 0.0) }
+  claim every number, cosine in result { cosine == 0.0 or @shares(tokens, number) }
 
   var cosines = List.filled(@passage_count, 0.0)
   for (term, weight) in @unit_vector(tokens) {
@@ -151,10 +199,12 @@ fn Index.cosines(self, tokens: [Text]) -> List<F64> {
 // Tokens that weigh 0 are left out, so a length of 0 is never divided by.
 fn Index.unit_vector(self, tokens: [Text]) -> List<(Size, F64)> {
   claim if is_blank(tokens, @weights) { result.is_empty() }
+  claim every entry in result { @is_term_of(entry.0, tokens) }
 
   var weights = List<(Size, F64)>(), squares = 0.0
   for token, count in count_tokens(tokens) {
     invariant if is_blank(tokens, @weights) { weights.is_empty() }
+    invariant every entry in weights { @is_term_of(entry.0, tokens) }
 
     term = @terms.get(token)
     weight_of_one = @weight(token, term)

@@ -13,9 +13,12 @@ pub data Weights {
 
 pub fn Weights.of(self, token: Str) -> Weight { @tokens.get(token) else @others }
 
+// The caller has given this token a weight of 0.
+pub spec fn is_ignored(token: Text, weights: Weights?) -> Bool {
+  weights is some(given) and (given.tokens.get(token) else given.others) == 0.0
+}
+
 // There are no tokens, or the caller has given each of them a weight of 0.
 pub spec fn is_blank(tokens: [Text], weights: Weights?) -> Bool {
-  every token in tokens {
-    weights is some(given) and (given.tokens.get(token) else given.others) == 0.0
-  }
+  every token in tokens { is_ignored(token, weights) }
 }

@@ -405,3 +405,18 @@ proof fn best_is_the_same(
       == corpus.is_coverage_of(coverage, already_read, relevances, b)
   }
 }
+
+// Relevance comes only from a match, and a match only from a token in common.
+proof fn relevant_bears_on(corpus: Corpus, question: Question?) {
+  claim if question is some(asked) {
+    every place in corpus.numbering.places {
+      if corpus.relevance(question, place) > 0.0 { corpus.bears_on(asked, place) }
+    }
+  }
+
+  prove if question is some(asked) {
+    every place in corpus.numbering.places {
+      if corpus.match_with(asked, place) > 0.0 { corpus.mentions(asked, place) }
+    }
+  }
+}
