@@ -229,3 +229,33 @@ test "the faintest matches are still chosen in the order of their scores" {
   expect standing(corpus.summarize(10, question: ask("the volcano")))
     == [(at(1, 0), 0), (at(0, 0), 0)]
 }
+
+// The rest are the README's limits, each with its remedy.
+
+test "a question misses other forms of a word, unless it has them too" {
+  corpus = equally_weighed(reports(["patent rights", "patents lapse"]))
+  expect listed(corpus, ask("patent")) == [(at(0, 0), "0.7071")]
+  expect listed(corpus, ask("patent patents")) == [(at(0, 0), "0.5000"), (at(1, 0), "0.5000")]
+}
+
+test "a stop word in the question makes everything relevant, unless it weighs 0" {
+  documents = reports(["the dam broke", "the school shut", "the fair opened"])
+  expect Corpus(documents).relevant_to(ask("the school")).size == 3
+
+  weights = Weights { tokens: Map.of_pairs([("the", 0.0)]) }
+  expect listed(Corpus(documents, Options { weights }), ask("the school")) == [(at(1, 0), "0.7071")]
+}
+
+test "a bare heading beats its sentence, unless it has no tokens or is joined to it" {
+  sentence = line("you may use our patents", [0])
+  question = ask("patents")
+  bare = Corpus([[line("patents"), sentence]])
+  expect standing(bare.summarize(2, question: question))[0].0 == at(0, 0)
+
+  blank = Corpus([[Passage { ..line("patents"), tokens: [] }, sentence]])
+  expect blank.summarize(2, question: question).choices
+    == [Choice { place: at(0, 1), context: [at(0, 0)] }]
+
+  joined = Corpus([[line("patents you may use ours")]])
+  expect standing(joined.summarize(2, question: question)) == [(at(0, 0), 0)]
+}
