@@ -37,7 +37,8 @@ demo/main.stet goes further, with stop words, pronouns and a follow-up summary. 
 | Call | What it does |
 |-|-|
 | `Corpus(documents, options)` | Links and ranks the passages. It fails with `BadDependency` if one depends on anything but an earlier passage of its document. |
-| `corpus.summarize(budget, already_read)` | Returns an `Extract`. `already_read` is optional, and has the tokens of each passage that the reader has seen, here or elsewhere. |
+| `corpus.summarize(budget, already_read, question)` | Returns an `Extract`. `already_read` is optional, and has the tokens of each passage that the reader has seen, here or elsewhere. `question` is optional too. |
+| `corpus.relevant_to(question)` | Lists the passages that are relevant to a question, in source order, each with its `place` and `relevance`. |
 | `corpus.rank(place)` | Returns a passage's LexRank. The ranks add up to 1. |
 | `corpus.near_duplicates(place)` | Lists the passages that are too similar to this one. |
 | `corpus.has(place)` | Says whether a place exists, which the last two calls require. |
@@ -49,6 +50,60 @@ An `Extract` has the `excerpts` to show, in source order, their total `length`, 
 | `linked` | 0.1 | Passages that are at least this similar are linked. |
 | `too_similar` | 0.5 | A passage isn't chosen if it's at least this similar to one in the extract. |
 | `weights` | none | Your own weights for tokens, in place of their rarity. |
+
+## Asking a question
+A summary tells what the reports say most. Give it a `Question` to hear what they say about one thing. One corpus answers any number of them, and none changes it.
+
+```stet
+import local/lexrank { Corpus, Passage, Question }
+
+fn tokenize(text: Str) -> List<Text> { text.words().map(word => word.lower_ascii()) }
+
+fn sentence(text: Str, take depends_on: List<Size> = []) -> Passage {
+  tokens = tokenize(text)
+  Passage { text, length: tokens.size, tokens, depends_on }
+}
+
+fn main() {
+  corpus = Corpus([
+    [sentence("The old dam broke"), sentence("Schools are shut")],
+    [sentence("The dam broke overnight")],
+    [sentence("Inspectors came in March"), sentence("They saw cracks", depends_on: [0])],
+  ])
+
+  question = Question { tokens: tokenize("inspectors") }
+  for excerpt in corpus.summarize(budget: 20, question: question).excerpts {
+    Console.print(excerpt.passage.text)
+  }
+
+  for each in corpus.relevant_to(question) {
+    Console.print("{each.place} has relevance {each.relevance}")
+  }
+}
+```
+```text
+Inspectors came in March
+They saw cracks
+Place { document: 2, passage: 0 } has relevance 0.5
+Place { document: 2, passage: 1 } has relevance 0.25
+```
+
+- A passage's *match* is its similarity to the question, which is weighed just as something already read is. Any match above 0 counts, whatever `linked` is.
+- Its *relevance* is its own match, or half the best match among all that it depends on, directly or not, whichever is greater.
+- It's *relevant* if that's above 0 and at least the question's `least_relevance`, which is from 0 to 1, and 0 by default.
+- Only relevant passages are chosen or stood for. In a score, each counts for its rank times its relevance, and the others count for nothing. Context comes in whether or not it's relevant.
+- The extract stops when no relevant passage that adds something could go in, however much budget is left. If it's empty, `relevant_to` tells you whether nobody mentions the thing. A question with no tokens makes nothing relevant.
+
+A question has these limits:
+- **Tokens match exactly,** so "patent" misses "patents".
+  - *Remedy:* stem the passages and the question in the same way, or put each form in the question.
+  - *Cost:* each form that a passage lacks weakens its match, so keep `least_relevance` low.
+- **A stop word in the question makes nearly everything relevant,** since any match counts.
+  - *Remedy:* drop stop words from the question, or give them a weight of 0.
+  - *Cost:* you need a list of them. Your own weights also replace the rarity of every other token.
+- **A bare heading can match better than any sentence.** "Patents" matches "patents" fully, and says nothing.
+  - *Remedy:* join a heading to its first sentence, or give it no tokens.
+  - *Cost:* you have to find the headings. One with no tokens passes no relevance to the passages that depend on it.
 
 ## Weighing tokens yourself
 By default, a token weighs less the more passages have it. That fades stop words, but it also fades a story that nearly every passage tells, and the passages alone can't say which is which. So give your own weights if your reports are short and mostly say the same, if you have better weights from a larger body of text, or if how alike two passages are mustn't depend on the rest.
@@ -91,7 +146,9 @@ With weights, the choices stand for [199]
 3. A passage's score is the rank of itself and of those linked to it, each weighted by how much better it resembles them than anything chosen or read does.
 4. The best passage that fits with its dependencies is chosen, and scores are discounted again, until nothing more can be added. This is greedy, so another set of passages may fill the budget better.
 
-Building a corpus takes time in proportion to the square of the number of passages, and 8 bytes for each link in each direction. On synthetic prose, 10,000 passages took 0.2 s, and 50,000 took 4 s. A summary then took at most about a tenth of that, so keep the corpus if you want several. If most passages are linked to each other, a summary can take longer than the corpus did, and 10,000 passages need 800 MB. A long chain of dependencies is followed as far as the budget reaches, for each passage on it. For one of 50,000, a summary took 0.1 s with room for 100 passages, and 19 s with room for 25,000.
+Building a corpus takes time in proportion to the square of the number of passages, and 8 bytes for each link in each direction. On synthetic prose, 10,000 passages took 0.2 s, and 50,000 took 4 s. A summary then took at most about a tenth of that, so keep the corpus if you want several. If most passages are linked to each other, a summary can take longer than the corpus did, and 10,000 passages need 800 MB.
+
+A question takes about as long as a summary, or less if few passages are relevant, though it reads every list of dependencies once. A chain of dependencies is followed as far as the budget reaches, or until it meets a passage that didn't fit. On one of 50,000, a summary took 0.03 s at most, with a question or without. The slow case is a chain whose scores rise steadily toward its end, where each passage follows it afresh. That took 0.1 s with room for 100 passages, and 13 s with room for 25,000.
 
 ## Where it chooses badly
 These were all measured on synthetic reports.
@@ -107,7 +164,7 @@ These were all measured on synthetic reports.
   - *Cost:* you have to find them yourself.
 
 ## What's proved
-The proofs take the similarities and ranks as they're computed, and cover what's done with them, with any weights or none. The claims are in lexrank.stet, and the terms that they use are in terms.stet.
+The proofs take the similarities and ranks as they're computed, and cover what's done with them, with any weights or none, and with a question or without. With no question, every passage is relevant, with a relevance of 1. The claims are in lexrank.stet, and the terms that they use are in terms.stet.
 
 For every call of `summarize` that returns:
 - The excerpts' lengths add up to the extract's `length`, which is within the budget.
@@ -116,20 +173,23 @@ For every call of `summarize` that returns:
 - The excerpts are exactly the choices and their context. A choice's context is exactly the passages that it depends on, directly or not, which weren't in by its turn.
 - No choice is too similar, by your `too_similar`, to an earlier choice, to that one's context or to its own.
 - Every choice has a token that you haven't set to 0, and isn't a word-for-word copy of something that was read or that came in at an earlier turn.
-- Each choice adds something, and has the best score of the passages that could go in at its turn. Scores are compared to seven digits, and a tie goes to the first in source order.
-- The extract doesn't stop early. Each passage that's left out doesn't fit with its dependencies, is too similar to one of them or to an excerpt, or adds nothing to what was read and included.
-- If nothing was read, and some passage that depends on nothing fits and is fully like itself, the extract isn't empty. That every passage with a token that isn't set to 0 is fully like itself is only tested.
-- A choice stands for exactly the passages outside the extract that are linked to it more strongly than to any earlier choice, and at least as strongly as to any later one. So none is under two choices.
+- Each choice is relevant, covers some relevant passage further, and has the best score of the relevant passages that could go in at its turn. In a score, a relevant passage counts for its rank times its relevance, and any other for nothing. Scores are compared to seven digits, and a tie goes to the first in source order.
+- The extract doesn't stop early. Each relevant passage that's left out doesn't fit with its dependencies, is too similar to one of them or to an excerpt, or adds nothing to what was read and included.
+- If nothing was read, and some relevant passage that depends on nothing fits and is fully like itself, the extract isn't empty. That every passage with a token that isn't set to 0 is fully like itself is only tested.
+- A choice stands for exactly the relevant passages outside the extract that are linked to it more strongly than to any earlier choice, and at least as strongly as to any later one. So none is under two choices.
+- With a question, nothing is chosen or stood for unless it, or something that it depends on, has one of the question's tokens that you haven't set to 0. This is proved of the tokens themselves, and doesn't take the similarities on trust.
+
+A relevance is exactly the greater of the passage's match and half the best match among all that it depends on. `relevant_to` lists exactly the relevant passages, in source order, each with its relevance. Neither it nor `summarize` can change the corpus, since both only read it.
 
 `Corpus` keeps your documents and options as they are, and fails exactly when a dependency doesn't point back. It links exactly the passages whose similarity is above 0 and reaches `linked` or `too_similar`. `near_duplicates` lists exactly the other passages that are too similar, in source order.
 
 ## What's only tested
-- That a similarity is the cosine of TF-IDF vectors, or of your weights, and so is the same in both directions. The proofs measure it from the choice's side.
+- That a similarity is the cosine of TF-IDF vectors, or of your weights, and so is the same in both directions. The proofs measure it from the choice's side, or the question's. So it's only tested that a match has the right value, and that a passage which has one of the question's tokens does match.
 - That with your weights, how alike two passages are depends on no other passage, and a token of weight 0 makes no difference to it.
 - That the ranks are LexRank's, that they add up to 1, and that `rank` returns the right one.
 - That a call returns, and how long it takes.
 
-Generated documents, options and weights are checked against a slow, plain model (tests/), for the similarities, ranks and near-duplicates, and for each turn of an extract. test/many_reports.stet runs fifty reports of 200 passages each, and of 400 with `linked` at 0.3. test/dependencies.stet times passages that list everything they depend on, and test/imported.sh runs both examples above in a program of its own.
+Generated documents, options, weights and questions are checked against a slow, plain model (tests/), for the similarities, ranks, near-duplicates and relevances, and for each turn of an extract. test/many_reports.stet runs fifty reports of 200 passages each, with questions and without, and of 400 with `linked` at 0.3. test/dependencies.stet times passages that list everything they depend on and a question down a long chain, and test/imported.sh runs the examples above in a program of its own.
 
 ## What's checked at run time
-Each link's similarity and each rank is checked to lie between 0 and 1, which the proofs rely on. Indexes and sums are checked where they aren't proved. A threshold outside 0 to 1, a weight outside its range, a length or budget that's negative or above 2^56, or a place that doesn't exist is the caller's mistake, and panics.
+Each link's similarity, each match and each rank is checked to lie between 0 and 1, which the proofs rely on. Indexes and sums are checked where they aren't proved. A threshold or least relevance outside 0 to 1, a weight outside its range, a length or budget that's negative or above 2^56, or a place that doesn't exist is the caller's mistake, and panics.
