@@ -328,8 +328,10 @@ fn Corpus.choose(
     invariant @avoids_repeats(choices)
     invariant @has_exact_context(choices)
 
-    // The draft and the coverage keep up with the choices.
+    // The draft keeps up with the choices.
     invariant every each: Place { draft.has(each) == brings(choices, each) }
+
+    // So does the coverage.
     invariant @is_coverage_of(coverage, already_read, relevances, choices)
 
     // No stored gain is too low, so a better passage can't be hidden further down the heap.

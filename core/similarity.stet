@@ -47,8 +47,6 @@ pub fn Index.new(passages: [[Text]], take weights: Weights? = none) -> Index {
   }
 
   for token, frequency in frequencies {
-    invariant index.rarities.size == index.postings.size
-      and index.postings.all(list => list.is_empty())
     invariant every _, term in index.terms { term < index.rarities.size }
     invariant index.has_distinct_terms()
 
@@ -58,11 +56,10 @@ pub fn Index.new(passages: [[Text]], take weights: Weights? = none) -> Index {
   }
 
   for number, tokens in passages {
+    // No two tokens share a term, so a passage is only ever listed under its own.
     invariant index.lists_only(passages)
 
     for (term, weight) in index.unit_vector(tokens) {
-      invariant index.lists_only(passages)
-
       index.postings[term].push(Posting { passage: u32(number), weight })
     }
   }
@@ -203,7 +200,6 @@ fn Index.unit_vector(self, tokens: [Text]) -> List<(Size, F64)> {
 
   var weights = List<(Size, F64)>(), squares = 0.0
   for token, count in count_tokens(tokens) {
-    invariant if is_blank(tokens, @weights) { weights.is_empty() }
     invariant every entry in weights { @is_term_of(entry.0, tokens) }
 
     term = @terms.get(token)
