@@ -16,8 +16,10 @@ None.
 10. With my own weights, how alike two passages are depends only on those two and my weights.
 11. With a question, no passage is chosen for its own sake, or stood for, unless it or something that it depends on shares a token with my question, one that doesn't weigh 0.
 12. A question changes no rarity, link, rank or near-duplicate, and leaves no trace on later calls.
+13. A passage that I withhold is never in my extract, as a choice or as context.
+14. Withholding changes no rarity, link, rank, near-duplicate or relevance, and leaves no trace on later calls.
 
-These hold with any weights, and with a question or without. A passage whose tokens all weigh 0 counts, here and below, as having none. With a question, only relevant passages could go in, add to a score or be stood for.
+These hold with any weights, and with a question or without. A passage whose tokens all weigh 0 counts, here and below, as having none. With a question, only relevant passages could go in, add to a score or be stood for. A passage couldn't go in if it's withheld, or if it depends on one that is, directly or through others.
 
 ## Other rules
 - Of passages with equal scores, the first in source order is chosen.
@@ -40,3 +42,7 @@ These hold with any weights, and with a question or without. A passage whose tok
 - With a question, a relevant passage counts in a score for its rank times its relevance, and any other for nothing. Budget that no relevant passage can use stays unspent.
 - Context comes in whether or not it's relevant. The question doesn't count as read.
 - A question with no tokens makes nothing relevant, which isn't the same as giving no question.
+- A passage that's withheld, or depends on one that is, still counts in others' scores, passes on its match and can be stood for. It discounts nothing and bars nothing as too similar.
+- A withheld passage that was also read still counts as read, and still keeps out what depends on it.
+- A place is withheld, and not its words, so a copy elsewhere can be chosen or come in as context.
+- The order of the withheld places doesn't matter, and nor do repeats. One that doesn't exist panics, whatever the budget or question.
