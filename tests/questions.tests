@@ -4,40 +4,11 @@ import ../lexrank {
   Choice, Corpus, Document, Extract, Options, Passage, Place, Question, Relevance, Weights,
 }
 import ./model
+import ./one_liners {
+  ask, dams_and_schools, empty, equally_weighed, line, listed, reports, standing,
+}
 import ./samples {
   Hefts, Sentence, Sketches, at, documents_of, places_in, tokenize, tokens_of, weights_of,
-}
-
-// Every passage here has length 1.
-fn line(text: Str, take depends_on: List<Size> = []) -> Passage {
-  Passage { text, tokens: tokenize(text), length: 1, depends_on }
-}
-
-// Reports of one passage each.
-fn reports(texts: [Str]) -> List<Document> { texts.map(text => [line(text)]) }
-
-fn equally_weighed(take documents: List<Document>) -> Corpus {
-  Corpus(documents, Options { weights: Weights {} })
-}
-
-fn ask(text: Str, least_relevance: Relevance = 0.0) -> Question {
-  Question { tokens: tokenize(text), least_relevance }
-}
-
-// Each relevant passage, and its relevance to four places.
-fn listed(corpus: Corpus, question: Question) -> List<(Place, Text)> {
-  corpus.relevant_to(question).map(each => (each.place, F64(each.relevance).to_fixed(4)))
-}
-
-// Each choice, and how many passages it stands for.
-fn standing(extract: Extract) -> List<(Place, Int)> {
-  extract.choices.map(choice => (choice.place, choice.stands_for.size))
-}
-
-fn empty() -> Extract { Extract { excerpts: [], choices: [], length: 0 } }
-
-fn dams_and_schools() -> List<Document> {
-  List.filled(5, [line("dam broke")]) + reports(["school shut", "school shut", "school fair"])
 }
 
 fn closures() -> List<Document> {
