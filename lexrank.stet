@@ -13,6 +13,7 @@ import ./core/passages { all_point_back, exists, in_source_order, needs, tokens_
 import ./core/relevance as asking
 import ./core/similarity { Index, Link, beats, is_row, meets }
 import ./core/weights as weighing { is_blank, is_ignored }
+import ./core/withholding
 
 pub type Passage = passages.Passage
 pub type Document = passages.Document
@@ -165,12 +166,17 @@ pub fn Corpus.relevant_to(self, question: Question) -> List<RelevantPassage> {
 //
 // With a `question`, only the relevant passages are chosen, stood for or worth covering, and each
 // counts for its rank times its relevance. Any passage can still come in as context.
+//
+// The passages at the `withheld` places stay out of the extract, and so does any that depends on
+// one. They still count in the others' scores, and can be stood for.
 pub fn Corpus.summarize(
   self,
   budget: Size,
   already_read: [List<Text>] = [],
   question: Question? = none,
+  withheld: [Place] = [],
 ) -> Extract {
+  require withheld.all(place => @has(place))
   spec relevances = @relevances(question)
 
   // The extract never exceeds its budget.
@@ -258,7 +264,7 @@ pub fn Corpus.summarize(
 
   var draft = Draft(budget)
   found = @relevances(question)
-  choices = @choose(edit draft, already_read, found)
+  choices = @choose(edit draft, already_read, found, withheld)
   stands_for = @attribute(choices, draft, found)
   attributed =
     List.filled_by(choices.size, turn => Choice { ..choices[turn], stands_for: stands_for[turn] })
@@ -307,6 +313,7 @@ fn Corpus.choose(
   edit draft: Draft,
   already_read: [List<Text>],
   relevances: [Relevance],
+  withheld: [Place],
 ) -> List<Choice> {
   proved require draft.is_sound(@documents) and every place: Place { not draft.has(place) }
   require relevances.size == @numbering.places.size
@@ -323,7 +330,7 @@ fn Corpus.choose(
 
   ranks = List.filled_by(@ranks.size, number => Rank(@ranks[number] * F64(relevances[number])))
   var coverage = @coverage_of(already_read, relevances), choices = List<Choice>()
-  var candidates = Candidates(relevances)
+  var candidates = Candidates(relevances, withholding.blocked(@documents, @numbering, withheld))
   while candidates.take_best(coverage, @links, ranks) is some(best) {
     invariant @avoids_repeats(choices)
     invariant @has_exact_context(choices)

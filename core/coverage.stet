@@ -83,23 +83,28 @@ spec fn Coverage.newly_covered(self, links: [Link], ranks: [Rank]) -> F64 {
 
 spec fn rise(strength: F32, level: F32) -> F64 { max(F64(strength) - F64(level), 0.0) }
 
-// The relevant passages that haven't yet been offered. Each has the gain that it had when it was
-// last looked at, which is at least its gain now, so only those near the top are looked at again.
+// The relevant passages that aren't blocked and haven't yet been offered. Each has the gain that it
+// had when it was last looked at, which is at least its gain now, so only those near the top are
+// looked at again.
 pub type Candidates { heap: Heap<Candidate> }
   claim is_heap(@heap.items(), is_better)
 
 data Candidate { number: Size, gain: F32 } where gain >= 0.0
 
-pub fn Candidates.new(relevances: [Relevance]) -> Candidates {
+pub fn Candidates.new(relevances: [Relevance], is_blocked: [Bool]) -> Candidates {
+  require is_blocked.size == relevances.size
   claim every number: Size {
-    result.has(number) == (number < relevances.size and relevances[number] > 0.0)
+    result.has(number)
+      == (number < relevances.size and relevances[number] > 0.0 and not is_blocked[number])
   }
 
   claim every number: Size { result.is_at_least(number, F32.infinity()) }
 
   var unscored = List<Candidate>()
   for number, relevance in relevances {
-    if relevance > 0.0 { unscored.push(Candidate { number, gain: F32.infinity() }) }
+    if relevance > 0.0 and not is_blocked[number] {
+      unscored.push(Candidate { number, gain: F32.infinity() })
+    }
   }
 
   Candidates { heap: Heap.of(unscored, is_better) }
