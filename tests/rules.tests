@@ -20,6 +20,7 @@ type World {
   relevances: List<F64>,  // These are 0 for a passage that isn't relevant, and 1 with no question.
   similarities: List<List<F64>>,
   read_similarities: List<List<F64>>,
+  withheld: List<Place>,
 }
 
 fn World.new(
@@ -29,6 +30,7 @@ fn World.new(
   limits: Limits,
   weights: Weights?,
   question: Question?,
+  withheld: [Place],
 ) -> World {
   passages = documents.flat_map(document => document)
   corpus = passages.map(passage => passage.tokens)
@@ -49,6 +51,7 @@ fn World.new(
     read_similarities: already_read.map(a => {
       corpus.map(b => model.linked_similarity(a, b, corpus, linked, weights))
     }),
+    withheld,
   }
 }
 
@@ -83,6 +86,7 @@ fn World.may_choose(self, included: [Int], choice: Int) -> Bool {
     and not included.has(choice)
     and @length(after) <= @budget
     and not repeats
+    and not after.any(other => @withheld.has(@places[other]))
 }
 
 fn World.gain(self, included: [Int], choice: Int) -> F64 {
@@ -155,6 +159,7 @@ fn World.check_extract(self, extract: Extract) {
   expect @best_gain(included) == 0.0
   expect extract.excerpts.map(excerpt => excerpt.place) == included.map(number => @places[number])
   expect extract.excerpts.map(excerpt => excerpt.passage) == included.map(n => @passages[n])
+  expect not extract.excerpts.any(excerpt => @withheld.has(excerpt.place))
   expect extract.length == @length(included) and extract.length <= @budget
   for turn, choice in choices {
     expect extract.choices[turn].stands_for == @places.filter(place => {
@@ -170,11 +175,12 @@ fn check_rules(
   limits: Limits,
   weights: Weights? = none,
   question: Question? = none,
+  withheld: [Place] = [],
 ) {
   options = Options { linked: F32(limits.linked), too_similar: F32(limits.too_similar), weights }
   corpus = Corpus(documents, options)
-  world = World(documents, budget, already_read, limits, weights, question)
-  world.check_extract(corpus.summarize(budget, already_read, question))
+  world = World(documents, budget, already_read, limits, weights, question, withheld)
+  world.check_extract(corpus.summarize(budget, already_read, question, withheld))
   world.check_corpus(corpus)
 }
 
@@ -230,6 +236,34 @@ test "small extracts keep the rules, whatever the question" (
   check_rules(documents_of(sketches), budget, already_read, limits, weights, question)
 }
 
+// Each is a passage's number, once it's been wrapped around. They can repeat, and have no order.
+type Picks = List<u8> where it.size <= 6
+
+test "small extracts keep the rules, whatever is withheld" (
+  sketches: Sketches,
+  budget: Budget,
+  seen: Sentences,
+  linked: Tenths,
+  too_similar: Tenths,
+  hefts: Hefts?,
+  asked: Sentence?,
+  picks: Picks,
+) {
+  documents = documents_of(sketches)
+  places = places_in(documents)
+  withheld: List<Place> = if places.is_empty() {
+    []
+  } else {
+    picks.map(pick => places[Int(pick) % places.size])
+  }
+
+  already_read = tokens_of_each(seen).first_items(each(0, 2))
+  limits = Limits { linked: F64(linked) / 10.0, too_similar: F64(too_similar) / 10.0 }
+  weights = hefts.map(given => weights_of(given))
+  question = asked.map(sentence => Question { tokens: tokens_of(sentence) })
+  check_rules(documents, budget, already_read, limits, weights, question, withheld)
+}
+
 // Low-numbered words are the commoner ones.
 fn random_tokens(edit rng: random.Rng) -> List<Text> {
   List.filled_by(1 + rng.below(6), _ => "w{rng.below(1 + rng.below(40))}")
@@ -272,6 +306,21 @@ test "extracts of fuller documents keep the rules, with a question" {
   question = Question { tokens: random_tokens(edit rng), least_relevance: each(0.0, 0.15) }
   limits = Limits { linked: each(0.0, 0.3), too_similar: 0.5 }
   check_rules(documents, each(20, 1000), already_read, limits, question: question)
+}
+
+test "extracts of fuller documents keep the rules, with few passages withheld or many" {
+  var rng = random.new(each(1, 2, 3, 4, 5, 6))
+  documents = random_documents(edit rng)
+  already_read = List.filled_by(rng.below(3), _ => random_tokens(edit rng))
+  question: Question? = if each(true, false) {
+    Question { tokens: random_tokens(edit rng) }
+  } else {
+    none
+  }
+
+  withheld = List.filled_by(each(4, 30), _ => at(rng.below(4), rng.below(10)))
+  limits = Limits { linked: 0.1, too_similar: 0.5 }
+  check_rules(documents, each(20, 1000), already_read, limits, none, question, withheld)
 }
 
 test "extracts of long, repetitive or barely linked passages keep the rules" {
