@@ -1,7 +1,7 @@
 // Checks that a summary stays quick when each passage lists everything that it depends on, whatever
 // the lists' order and whatever the reason that most passages are refused. It also has to stay
-// quick when a question is about the far end of a long chain.
-import lexrank { Corpus, Document, Passage, Question }
+// quick when a question is about the far end of a long chain, or when any part of one is withheld.
+import lexrank { Corpus, Document, Passage, Place, Question }
 import random
 import tasks
 
@@ -51,15 +51,28 @@ fn is_quick(order: Order, refusal: Refusal) -> Bool {
   summarizes_in_time(title, Corpus(documents), refusal.budget, refusal.expected_length)
 }
 
-// Nothing that's relevant fits, so all of the budget is still there as each passage is tried.
-fn is_quick_down_a_chain() -> Bool {
-  chain = List.filled_by(50_000, position => {
+const chain_size = 50_000
+
+fn chain() -> Document {
+  List.filled_by(chain_size, position => {
     depends_on: List<Size> = if position == 0 { [] } else { [position - 1] }
     Passage { tokens: ["a{position}"], length: 1, depends_on }
   })
+}
 
+// Nothing that's relevant fits, so all of the budget is still there as each passage is tried.
+fn is_quick_down_a_chain() -> Bool {
   question = Question { tokens: ["a25000"] }
-  summarizes_in_time("a question down a chain", Corpus([chain]), 25_000, 0, question)
+  summarizes_in_time("a question down a chain", Corpus([chain()]), 25_000, 0, question)
+}
+
+// There's room for the whole chain, so only what's withheld can stop it. Each place is listed ten
+// times, and the last comes first.
+fn is_quick_withholding(from: Size, to: Size) -> Bool {
+  places = List.filled_by(to - from, back => Place { document: 0, passage: to - 1 - back })
+  withheld = List.filled(10, places).flat_map(each => each)
+  title = "a chain with {from}..{to} withheld"
+  summarizes_in_time(title, Corpus([chain()]), chain_size, from, withheld: withheld)
 }
 
 fn summarizes_in_time(
@@ -68,11 +81,12 @@ fn summarizes_in_time(
   budget: Size,
   expected_length: Size,
   question: Question? = none,
+  withheld: [Place] = [],
 ) -> Bool {
   start = Clock.monotonic()
   extract = tasks.isolated(
     limits: limits,
-    () => corpus.summarize(budget, question: question),
+    () => corpus.summarize(budget, question: question, withheld: withheld),
   ) catch tasks.StopReport(_) {
     Console.print("{title}: too slow")
     return false
@@ -85,5 +99,7 @@ fn summarizes_in_time(
 
 fn main() -> u8 {
   slow_cases = Order.all.sum(order => Refusal.all.count(refusal => not is_quick(order, refusal)))
-  if is_quick_down_a_chain() and slow_cases == 0 { 0 } else { 1 }
+  spans: List<(Size, Size)> = [(0, 1), (100, 101), (chain_size / 2, chain_size), (0, chain_size)]
+  slow_spans = spans.count(((from, to)) => not is_quick_withholding(from, to))
+  if is_quick_down_a_chain() and slow_cases == 0 and slow_spans == 0 { 0 } else { 1 }
 }

@@ -98,11 +98,29 @@ fn check_questions(take reports: List<Document>) {
   Console.print("{story_count + 1} questions: answered in {Clock.monotonic() - start}")
 }
 
+// Withholds every report but the last, which then has to tell each story for them all.
+fn check_withholding(take reports: List<Document>) {
+  corpus = Corpus(reports)
+  last = report_count - 1
+  withheld = List.filled_by(last * report_size, number => {
+    Place { document: number / report_size, passage: number % report_size }
+  })
+
+  start = Clock.monotonic()
+  extract = corpus.summarize(200, withheld: withheld)
+  Console.print("{withheld.size} withheld: summarized in {Clock.monotonic() - start}")
+  check(extract.excerpts.all(excerpt => excerpt.place.document == last), "none of them is in")
+  told = extract.choices.first_items(story_count)
+  check(told.map(choice => choice.place.passage).sorted() == [0, 1, 2, 3, 4], "the stories lead")
+  check(told.all(choice => choice.stands_for.size >= last), "each speaks for all")
+}
+
 fn main() {
   total = report_size * report_count
   reports = fifty_reports(report_size)
   check_brief_summary("a brief summary", reports, Options {})
   check_questions(reports)
+  check_withholding(reports)
 
   // At twice the size, filler leads unless `linked` is raised.
   check_brief_summary("longer reports", fifty_reports(2 * report_size), Options { linked: 0.3 })
