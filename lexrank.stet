@@ -13,7 +13,7 @@ import ./core/passages { all_point_back, exists, in_source_order, needs, tokens_
 import ./core/relevance as asking
 import ./core/similarity { Index, Link, beats, is_row, meets }
 import ./core/weights as weighing { is_blank, is_ignored }
-import ./core/withholding
+import ./core/withholding { is_blocked }
 
 pub type Passage = passages.Passage
 pub type Document = passages.Document
@@ -216,8 +216,8 @@ pub fn Corpus.summarize(
   // turn. The extract only stops when no other passage could be chosen.
   claim every choice in result.choices { @is_relevant(relevances, choice.place) }
   claim @all_add_something(already_read, relevances, result.choices)
-  claim @all_are_best(budget, already_read, relevances, result.choices)
-  claim @is_complete(budget, already_read, relevances, result.choices)
+  claim @all_are_best(budget, already_read, relevances, withheld, result.choices)
+  claim @is_complete(budget, already_read, relevances, withheld, result.choices)
 
   // A relevant passage outside the extract is under the choice that it's most strongly linked to,
   // if any.
@@ -240,6 +240,9 @@ pub fn Corpus.summarize(
     @is_new(already_read, result.choices[..turn], choice.place)
   }
 
+  // Nothing that's withheld is reprinted, as a choice or as context.
+  claim every excerpt in result.excerpts { not withheld.has(excerpt.place) }
+
   // Nothing is chosen or stood for that has nothing to do with the question.
   claim if question is some(asked) {
     every choice in result.choices {
@@ -247,9 +250,13 @@ pub fn Corpus.summarize(
     }
   }
 
-  // A reader who has read nothing gets something, as long as a relevant passage fits by itself.
+  // A reader who has read nothing gets something, as long as a relevant passage that isn't withheld
+  // fits by itself.
   claim every place: Place {
-    if already_read.is_empty() and @is_relevant(relevances, place) and @fits_alone(budget, place) {
+    if already_read.is_empty()
+        and @is_relevant(relevances, place)
+        and @fits_alone(budget, place)
+        and not withheld.has(place) {
       not result.choices.is_empty()
     }
   }
@@ -268,11 +275,11 @@ pub fn Corpus.summarize(
   stands_for = @attribute(choices, draft, found)
   attributed =
     List.filled_by(choices.size, turn => Choice { ..choices[turn], stands_for: stands_for[turn] })
-  proof leaves_nothing_out(self, draft, already_read, relevances, choices, attributed)
+  proof leaves_nothing_out(self, draft, already_read, relevances, withheld, choices, attributed)
   proof speaks_the_same(self, choices, attributed)
   proof only_one_speaks(self, attributed)
   proof relevant_bears_on(self, question)
-  proof does_no_harm(self, budget, already_read, relevances, attributed)
+  proof does_no_harm(self, budget, already_read, relevances, withheld, attributed)
   Extract { excerpts: draft.excerpts(@documents), choices: attributed, length: draft.length }
 }
 
@@ -316,16 +323,17 @@ fn Corpus.choose(
   withheld: [Place],
 ) -> List<Choice> {
   proved require draft.is_sound(@documents) and every place: Place { not draft.has(place) }
-  require relevances.size == @numbering.places.size
+  require relevances.size == @numbering.places.size, withheld.all(place => @has(place))
   claim draft.budget == old draft.budget and draft.is_sound(@documents)
   claim every place: Place { draft.has(place) == brings(result, place) }
+  claim every place in withheld { not draft.has(place) }
   claim every choice in result { @has(choice.place) }
   claim @avoids_repeats(result) and @has_exact_context(result)
   claim every choice in result { @is_relevant(relevances, choice.place) }
   claim @all_add_something(already_read, relevances, result)
-  claim @all_are_best(draft.budget, already_read, relevances, result)
+  claim @all_are_best(draft.budget, already_read, relevances, withheld, result)
   claim every place in @numbering.places {
-    @is_settled(draft, already_read, relevances, result, place)
+    @is_settled(draft, already_read, relevances, withheld, result, place)
   }
 
   ranks = List.filled_by(@ranks.size, number => Rank(@ranks[number] * F64(relevances[number])))
@@ -349,15 +357,25 @@ fn Corpus.choose(
       if candidates.has(number) { relevance > 0.0 }
     }
 
+    // No candidate is withheld or would bring in a passage that is, so none gets into the draft.
+    invariant every number, each in @numbering.places {
+      if candidates.has(number) { not is_blocked(@documents, withheld, each) }
+    }
+
+    invariant every each in withheld { not draft.has(each) }
+
     // A passage only stops being a candidate for a reason that lasts.
     invariant every number, each in @numbering.places {
-      candidates.has(number) or @is_settled(draft, already_read, relevances, choices, each)
+      candidates.has(number)
+        or @is_settled(draft, already_read, relevances, withheld, choices, each)
     }
 
     place = @numbering.places[best]
     spec earlier_draft = draft
     spec earlier_coverage = coverage
-    proof beats_the_rest(self, draft, coverage, ranks, already_read, relevances, choices, best)
+    proof beats_the_rest(
+      self, draft, coverage, ranks, already_read, relevances, withheld, choices, best,
+    )
 
     // A passage that's refused now would be refused later too, since the draft only grows.
     context = draft.offer(@documents, place, @near_duplicates(place)) else continue
@@ -366,7 +384,9 @@ fn Corpus.choose(
     proof covers_one_more(
       self, earlier_coverage, coverage, ranks, already_read, relevances, choices, choice,
     )
-    proof all_stay_settled(self, earlier_draft, draft, already_read, relevances, choices, choice)
+    proof all_stay_settled(
+      self, earlier_draft, draft, already_read, relevances, withheld, choices, choice,
+    )
     choices.push(choice)
   }
 

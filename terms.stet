@@ -206,10 +206,11 @@ spec fn Corpus.all_are_best(
   budget: Size,
   already_read: [List<Text>],
   relevances: [Relevance],
+  withheld: [Place],
   choices: [Choice],
 ) -> Bool {
   every turn, choice in choices {
-    @is_best(budget, already_read, relevances, choices[..turn], choice.place)
+    @is_best(budget, already_read, relevances, withheld, choices[..turn], choice.place)
   }
 }
 
@@ -221,6 +222,7 @@ spec fn Corpus.is_best(
   budget: Size,
   already_read: [List<Text>],
   relevances: [Relevance],
+  withheld: [Place],
   choices: [Choice],
   place: Place,
 ) -> Bool {
@@ -229,7 +231,7 @@ spec fn Corpus.is_best(
   any coverage: Coverage {
     @is_coverage_of(coverage, already_read, relevances, choices) and any ranks: List<Rank> {
       @are_ranks_for(ranks, relevances)
-        and @wins(coverage, ranks, budget, already_read, relevances, choices, own)
+        and @wins(coverage, ranks, budget, already_read, relevances, withheld, choices, own)
     }
   }
 }
@@ -241,12 +243,13 @@ spec fn Corpus.wins(
   budget: Size,
   already_read: [List<Text>],
   relevances: [Relevance],
+  withheld: [Place],
   choices: [Choice],
   own: Int,
 ) -> Bool {
   0 <= own < @links.size and every number, rival in @numbering.places {
     if not brings(choices, rival)
-        and @could_choose(budget, already_read, relevances, choices, rival) {
+        and @could_choose(budget, already_read, relevances, withheld, choices, rival) {
       beats(own, coverage.score(@links[own], ranks), number, coverage.score(@links[number], ranks))
     }
   }
@@ -258,22 +261,25 @@ spec fn Corpus.is_complete(
   budget: Size,
   already_read: [List<Text>],
   relevances: [Relevance],
+  withheld: [Place],
   choices: [Choice],
 ) -> Bool {
   every place: Place {
     if @has(place) and not brings(choices, place) {
-      not @could_choose(budget, already_read, relevances, choices, place)
+      not @could_choose(budget, already_read, relevances, withheld, choices, place)
     }
   }
 }
 
 // With this passage and all that it depends on, the extract would be within the budget and have
-// nothing that's too similar to it. And the passage is relevant, and would add something.
+// nothing that's too similar to it. None of them is withheld. And the passage is relevant, and
+// would add something.
 spec fn Corpus.could_choose(
   self,
   budget: Size,
   already_read: [List<Text>],
   relevances: [Relevance],
+  withheld: [Place],
   choices: [Choice],
   place: Place,
 ) -> Bool {
@@ -283,6 +289,7 @@ spec fn Corpus.could_choose(
 
   total_length(@documents, larger) <= budget
     and not larger.any(other => @is_too_similar(place, other))
+    and not is_blocked(@documents, withheld, place)
     and @is_relevant(relevances, place)
     and @adds_something(already_read, relevances, choices, place)
 }

@@ -28,6 +28,7 @@ spec fn Corpus.is_settled(
   draft: Draft,
   already_read: [List<Text>],
   relevances: [Relevance],
+  withheld: [Place],
   choices: [Choice],
   place: Place,
 ) -> Bool {
@@ -36,6 +37,7 @@ spec fn Corpus.is_settled(
     or (any other: Place {
       @is_too_similar(place, other) and (draft.has(other) or needs(@documents, place, other))
     })
+    or is_blocked(@documents, withheld, place)
     or not @is_relevant(relevances, place)
     or not @adds_something(already_read, relevances, choices, place)
 }
@@ -106,6 +108,7 @@ proof fn all_stay_settled(
   after: Draft,
   already_read: [List<Text>],
   relevances: [Relevance],
+  withheld: [Place],
   earlier: [Choice],
   choice: Choice,
 ) {
@@ -115,8 +118,8 @@ proof fn all_stay_settled(
     }
 
   claim every place in corpus.numbering.places {
-    if corpus.is_settled(before, already_read, relevances, earlier, place) {
-      corpus.is_settled(after, already_read, relevances, earlier + [choice], place)
+    if corpus.is_settled(before, already_read, relevances, withheld, earlier, place) {
+      corpus.is_settled(after, already_read, relevances, withheld, earlier + [choice], place)
     }
   }
 
@@ -145,6 +148,7 @@ proof fn settled_is_not_chosen(
   draft: Draft,
   already_read: [List<Text>],
   relevances: [Relevance],
+  withheld: [Place],
   choices: [Choice],
   place: Place,
 ) {
@@ -153,9 +157,10 @@ proof fn settled_is_not_chosen(
     if draft.has(each) { corpus.has(each) }
   }
 
-  require corpus.has(place), corpus.is_settled(draft, already_read, relevances, choices, place)
+  require corpus.has(place),
+    corpus.is_settled(draft, already_read, relevances, withheld, choices, place)
   claim draft.has(place)
-    or not corpus.could_choose(draft.budget, already_read, relevances, choices, place)
+    or not corpus.could_choose(draft.budget, already_read, relevances, withheld, choices, place)
 
   larger = corpus.numbering.places.filter(each => {
     brings(choices, each) or each == place or needs(corpus.documents, place, each)
@@ -185,12 +190,13 @@ proof fn could_open_with(
   budget: Size,
   already_read: [List<Text>],
   relevances: [Relevance],
+  withheld: [Place],
   choices: [Choice],
   place: Place,
 ) {
   require already_read.is_empty(), choices.is_empty(), corpus.fits_alone(budget, place)
-  require corpus.is_relevant(relevances, place)
-  claim corpus.could_choose(budget, already_read, relevances, choices, place)
+  require corpus.is_relevant(relevances, place), not withheld.has(place)
+  claim corpus.could_choose(budget, already_read, relevances, withheld, choices, place)
 
   larger = corpus.numbering.places.filter(each => {
     brings(choices, each) or each == place or needs(corpus.documents, place, each)
@@ -251,6 +257,7 @@ proof fn leaves_nothing_out(
   draft: Draft,
   already_read: [List<Text>],
   relevances: [Relevance],
+  withheld: [Place],
   bare: [Choice],
   attributed: [Choice],
 ) {
@@ -266,22 +273,30 @@ proof fn leaves_nothing_out(
 
   require corpus.all_add_something(already_read, relevances, bare)
   require every place in corpus.numbering.places {
-    corpus.is_settled(draft, already_read, relevances, bare, place)
+    corpus.is_settled(draft, already_read, relevances, withheld, bare, place)
   }
 
-  require corpus.all_are_best(draft.budget, already_read, relevances, bare)
+  require corpus.all_are_best(draft.budget, already_read, relevances, withheld, bare)
   claim corpus.all_add_something(already_read, relevances, attributed)
-  claim corpus.all_are_best(draft.budget, already_read, relevances, attributed)
-  claim corpus.is_complete(draft.budget, already_read, relevances, attributed)
+  claim corpus.all_are_best(draft.budget, already_read, relevances, withheld, attributed)
+  claim corpus.is_complete(draft.budget, already_read, relevances, withheld, attributed)
 
   prove every turn, choice in attributed {
-    corpus.is_best(draft.budget, already_read, relevances, attributed[..turn], choice.place)
+    corpus.is_best(
+      draft.budget,
+      already_read,
+      relevances,
+      withheld,
+      attributed[..turn],
+      choice.place,
+    )
   } by {
     best_is_the_same(
       corpus,
       draft.budget,
       already_read,
       relevances,
+      withheld,
       bare[..turn],
       attributed[..turn],
       choice.place,
@@ -296,10 +311,12 @@ proof fn leaves_nothing_out(
 
   prove every place in corpus.numbering.places {
     brings(attributed, place)
-      or not corpus.could_choose(draft.budget, already_read, relevances, attributed, place)
+      or not corpus.could_choose(
+        draft.budget, already_read, relevances, withheld, attributed, place,
+      )
   } by {
     adds_the_same(corpus, already_read, relevances, bare, attributed, place)
-    settled_is_not_chosen(corpus, draft, already_read, relevances, attributed, place)
+    settled_is_not_chosen(corpus, draft, already_read, relevances, withheld, attributed, place)
   }
 }
 
@@ -308,10 +325,11 @@ proof fn does_no_harm(
   budget: Size,
   already_read: [List<Text>],
   relevances: [Relevance],
+  withheld: [Place],
   choices: [Choice],
 ) {
   require corpus.all_add_something(already_read, relevances, choices),
-    corpus.is_complete(budget, already_read, relevances, choices)
+    corpus.is_complete(budget, already_read, relevances, withheld, choices)
   claim every turn, choice in choices {
     corpus.is_new(already_read, choices[..turn], choice.place)
   } by {
@@ -321,11 +339,12 @@ proof fn does_no_harm(
   claim every place: Place {
     if already_read.is_empty()
         and corpus.is_relevant(relevances, place)
-        and corpus.fits_alone(budget, place) {
+        and corpus.fits_alone(budget, place)
+        and not withheld.has(place) {
       not choices.is_empty()
     }
   } by {
-    could_open_with(corpus, budget, already_read, relevances, choices, place)
+    could_open_with(corpus, budget, already_read, relevances, withheld, choices, place)
   }
 }
 
@@ -337,6 +356,7 @@ proof fn beats_the_rest(
   ranks: [Rank],
   already_read: [List<Text>],
   relevances: [Relevance],
+  withheld: [Place],
   choices: [Choice],
   best: Int,
 ) {
@@ -349,7 +369,7 @@ proof fn beats_the_rest(
   }
 
   require every number, rival in corpus.numbering.places {
-    corpus.is_settled(draft, already_read, relevances, choices, rival)
+    corpus.is_settled(draft, already_read, relevances, withheld, choices, rival)
       or beats(
         best,
         coverage.score(corpus.links[best], ranks),
@@ -362,20 +382,23 @@ proof fn beats_the_rest(
     draft.budget,
     already_read,
     relevances,
+    withheld,
     choices,
     corpus.numbering.places[best],
   )
 
   prove every rival in corpus.numbering.places {
-    if corpus.is_settled(draft, already_read, relevances, choices, rival) {
+    if corpus.is_settled(draft, already_read, relevances, withheld, choices, rival) {
       draft.has(rival)
-        or not corpus.could_choose(draft.budget, already_read, relevances, choices, rival)
+        or not corpus.could_choose(draft.budget, already_read, relevances, withheld, choices, rival)
     }
   } by {
-    settled_is_not_chosen(corpus, draft, already_read, relevances, choices, rival)
+    settled_is_not_chosen(corpus, draft, already_read, relevances, withheld, choices, rival)
   }
 
-  prove corpus.wins(coverage, ranks, draft.budget, already_read, relevances, choices, best)
+  prove corpus.wins(
+    coverage, ranks, draft.budget, already_read, relevances, withheld, choices, best,
+  )
 }
 
 // Which passage is best depends only on which passages are in.
@@ -384,18 +407,19 @@ proof fn best_is_the_same(
   budget: Size,
   already_read: [List<Text>],
   relevances: [Relevance],
+  withheld: [Place],
   a: [Choice],
   b: [Choice],
   place: Place,
 ) {
   require every each: Place { brings(a, each) == brings(b, each) }
-  claim if corpus.is_best(budget, already_read, relevances, a, place) {
-    corpus.is_best(budget, already_read, relevances, b, place)
+  claim if corpus.is_best(budget, already_read, relevances, withheld, a, place) {
+    corpus.is_best(budget, already_read, relevances, withheld, b, place)
   }
 
   prove every rival in corpus.numbering.places {
-    corpus.could_choose(budget, already_read, relevances, a, rival)
-      == corpus.could_choose(budget, already_read, relevances, b, rival)
+    corpus.could_choose(budget, already_read, relevances, withheld, a, rival)
+      == corpus.could_choose(budget, already_read, relevances, withheld, b, rival)
   } by {
     adds_the_same(corpus, already_read, relevances, a, b, rival)
   }
