@@ -168,7 +168,8 @@ pub fn Corpus.relevant_to(self, question: Question) -> List<RelevantPassage> {
 // counts for its rank times its relevance. Any passage can still come in as context.
 //
 // The passages at the `withheld` places stay out of the extract, and so does any that depends on
-// one. They still count in the others' scores, and can be stood for.
+// one. They still count in the others' scores, and can be stood for. A place that doesn't exist
+// panics.
 pub fn Corpus.summarize(
   self,
   budget: Size,
@@ -176,8 +177,10 @@ pub fn Corpus.summarize(
   question: Question? = none,
   withheld: [Place] = [],
 ) -> Extract {
-  require withheld.all(place => @has(place))
   spec relevances = @relevances(question)
+
+  // A call that withholds a place that doesn't exist never returns.
+  claim every place in withheld { @has(place) }
 
   // The extract never exceeds its budget.
   claim result.length == result.excerpts.sum(excerpt => excerpt.passage.length)
@@ -268,6 +271,9 @@ pub fn Corpus.summarize(
         and result.choices[..turn].all(earlier => not earlier.stands_for.has(place))
     }
   }
+
+  // As a `require`, this would give every caller a warning that it runs a loop.
+  if not withheld.all(place => @has(place)) { panic("a withheld place doesn't exist") }
 
   var draft = Draft(budget)
   found = @relevances(question)
