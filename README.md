@@ -37,11 +37,11 @@ demo/main.stet goes further, with stop words, pronouns and a follow-up summary. 
 | Call | What it does |
 |-|-|
 | `Corpus(documents, options)` | Links and ranks the passages. It fails with `BadDependency` if one depends on anything but an earlier passage of its document. |
-| `corpus.summarize(budget, already_read, question)` | Returns an `Extract`. `already_read` is optional, and has the tokens of each passage that the reader has seen, here or elsewhere. `question` is optional too. |
+| `corpus.summarize(budget, already_read, question, withheld)` | Returns an `Extract`. `already_read` is optional, and has the tokens of each passage that the reader has seen, here or elsewhere. `question` is optional too, and so is `withheld`, the places of passages to keep out. |
 | `corpus.relevant_to(question)` | Lists the passages that are relevant to a question, in source order, each with its `place` and `relevance`. |
 | `corpus.rank(place)` | Returns a passage's LexRank. The ranks add up to 1. |
 | `corpus.near_duplicates(place)` | Lists the passages that are too similar to this one. |
-| `corpus.has(place)` | Says whether a place exists, which the last two calls require. |
+| `corpus.has(place)` | Says whether a place exists, which the last two calls require, as `withheld` does. |
 
 An `Extract` has the `excerpts` to show, in source order, their total `length`, and the `choices`, best first. Each choice has its `place`, the `context` that it brought in, and the passages that it `stands_for`.
 
@@ -105,6 +105,63 @@ A question has these limits:
   - *Remedy:* join a heading to its first sentence, or give it no tokens.
   - *Cost:* you have to find the headings. One with no tokens passes no relevance to the passages that depend on it.
 
+## Withholding passages
+If you may read a passage but not reprint it, list its place in `withheld`. It stays out of the extract, but still counts toward its story, which is then told in someone else's words. Each call can withhold different passages, and none changes the corpus.
+
+```stet
+import local/lexrank { Corpus, Document, Passage, Place }
+
+fn report(text: Str) -> Document {
+  [Passage { text, length: 1, tokens: text.words().map(word => word.lower_ascii()) }]
+}
+
+// The places of all the passages that have this one's text, itself included.
+fn with_copies(corpus: Corpus, original: Place) -> List<Place> {
+  text = corpus.documents[original.document][original.passage].text
+  var places = List<Place>()
+  for document, passages in corpus.documents {
+    for passage, each in passages {
+      if each.text == text { places.push(Place { document, passage }) }
+    }
+  }
+
+  places
+}
+
+fn show(corpus: Corpus, withheld: [Place]) {
+  extract = corpus.summarize(budget: 1, withheld: withheld)
+  for excerpt in extract.excerpts {
+    Console.print("Report {excerpt.place.document}: {excerpt.passage.text}")
+  }
+}
+
+fn main() {
+  corpus = Corpus([
+    report("Schools are shut"),
+    report("The old dam broke on Monday"),
+    report("The old dam broke on Monday"),
+    report("The old dam gave way"),
+  ])
+
+  wire = Place { document: 1, passage: 0 }
+  show(corpus, [])
+  show(corpus, [wire])
+  show(corpus, with_copies(corpus, wire))
+}
+```
+```text
+Report 1: The old dam broke on Monday
+Report 2: The old dam broke on Monday
+Report 3: The old dam gave way
+```
+
+- A withheld passage is never in the extract, even as context. So **a passage that depends on it, directly or not, can't go in either.** The best passage that can is chosen instead, and if none can, the extract is empty.
+- Both kinds still count in other passages' scores, and a choice stands for them as for any passage outside the extract. Neither counts as read or included, so they discount nothing, and nothing is refused for being like them.
+- **You withhold a place, and not its words,** so a copy elsewhere can still go in. To withhold the copies too, list their places, as `with_copies` does above.
+- To catch edited copies as well, add `corpus.near_duplicates(place)` to the list. That also withholds any rewording that's too similar, so the story may go untold. It's no substitute for comparing texts, since a passage with no tokens has no near-duplicates, and its copy can come in as context.
+- The order of the places doesn't matter, and nor do repeats. One that doesn't exist panics, so test it with `corpus.has` if you aren't sure.
+- It works with a question, with what was read and with any weights, and changes no rank, near-duplicate or relevance.
+
 ## Weighing tokens yourself
 By default, a token weighs less the more passages have it. That fades stop words, but it also fades a story that nearly every passage tells, and the passages alone can't say which is which. So give your own weights if your reports are short and mostly say the same, if you have better weights from a larger body of text, or if how alike two passages are mustn't depend on the rest.
 
@@ -150,6 +207,8 @@ Building a corpus takes time in proportion to the square of the number of passag
 
 A question takes about as long as a summary, or less if few passages are relevant, though it reads every list of dependencies once. A chain of dependencies is followed as far as the budget reaches, or until it meets a passage that didn't fit. On one of 50,000, a summary took 0.03 s at most, with a question or without. The slow case is a chain whose scores rise steadily toward its end, where each passage follows it afresh. That took 0.1 s with room for 100 passages, and 13 s with room for 25,000.
 
+Withholding adds one pass over the passages and the places that you list, and reads the lists of dependencies that follow a withheld passage in its document. That took 2 ms at most on 50,000 passages, even with each listed ten times, and 8 ms on 4.5 million dependencies, where a summary took from 1 ms to 0.2 s. A summary with much withheld is quicker, since it has fewer passages to try. But it can meet the slow case above, if the withheld passage would have used up the room: on a rising chain of 20,000 with room for half, that took 3 s, against 5 ms with nothing withheld.
+
 ## Where it chooses badly
 These were all measured on synthetic reports.
 
@@ -164,19 +223,20 @@ These were all measured on synthetic reports.
   - *Cost:* you have to find them yourself.
 
 ## What's proved
-The proofs take the similarities and ranks as they're computed, and cover what's done with them, with any weights or none, and with a question or without. With no question, every passage is relevant, with a relevance of 1. The claims are in lexrank.stet, and the terms that they use are in terms.stet.
+The proofs take the similarities and ranks as they're computed, and cover what's done with them, with any weights or none, with a question or without, and whatever is withheld. With no question, every passage is relevant, with a relevance of 1. The claims are in lexrank.stet, and the terms that they use are in terms.stet.
 
 For every call of `summarize` that returns:
 - The excerpts' lengths add up to the extract's `length`, which is within the budget.
 - Each excerpt is an unchanged passage of your documents. They're in source order, and none appears twice.
 - Every passage that an excerpt depends on is an excerpt too.
+- No excerpt is from a place that you withheld.
 - The excerpts are exactly the choices and their context. A choice's context is exactly the passages that it depends on, directly or not, which weren't in by its turn.
 - No choice is too similar, by your `too_similar`, to an earlier choice, to that one's context or to its own.
 - Every choice has a token that you haven't set to 0, and isn't a word-for-word copy of something that was read or that came in at an earlier turn.
-- Each choice is relevant, covers some relevant passage further, and has the best score of the relevant passages that could go in at its turn. In a score, a relevant passage counts for its rank times its relevance, and any other for nothing. Scores are compared to seven digits, and a tie goes to the first in source order.
-- The extract doesn't stop early. Each relevant passage that's left out doesn't fit with its dependencies, is too similar to one of them or to an excerpt, or adds nothing to what was read and included.
-- If nothing was read, and some relevant passage that depends on nothing fits and is fully like itself, the extract isn't empty. That every passage with a token that isn't set to 0 is fully like itself is only tested.
-- A choice stands for exactly the relevant passages outside the extract that are linked to it more strongly than to any earlier choice, and at least as strongly as to any later one. So none is under two choices.
+- Each choice is relevant, covers some relevant passage further, and has the best score of the relevant passages that could go in at its turn. In a score, a relevant passage counts for its rank times its relevance, even if it's withheld, and any other for nothing. Scores are compared to seven digits, and a tie goes to the first in source order.
+- The extract doesn't stop early. Each relevant passage that's left out is withheld, depends on one that is, doesn't fit with its dependencies, is too similar to one of them or to an excerpt, or adds nothing to what was read and included.
+- If nothing was read, and some relevant passage that isn't withheld and depends on nothing fits and is fully like itself, the extract isn't empty. That every passage with a token that isn't set to 0 is fully like itself is only tested.
+- A choice stands for exactly the relevant passages outside the extract, withheld or not, that are linked to it more strongly than to any earlier choice, and at least as strongly as to any later one. So none is under two choices.
 - With a question, nothing is chosen or stood for unless it, or something that it depends on, has one of the question's tokens that you haven't set to 0. This is proved of the tokens themselves, and doesn't take the similarities on trust.
 
 A relevance is exactly the greater of the passage's match and half the best match among all that it depends on. `relevant_to` lists exactly the relevant passages, in source order, each with its relevance. Neither it nor `summarize` can change the corpus, since both only read it.
@@ -189,7 +249,7 @@ A relevance is exactly the greater of the passage's match and half the best matc
 - That the ranks are LexRank's, that they add up to 1, and that `rank` returns the right one.
 - That a call returns, and how long it takes.
 
-Generated documents, options, weights and questions are checked against a slow, plain model (tests/), for the similarities, ranks, near-duplicates and relevances, and for each turn of an extract. test/many_reports.stet runs fifty reports of 200 passages each, with questions and without, and of 400 with `linked` at 0.3. test/dependencies.stet times passages that list everything they depend on and a question down a long chain, and test/imported.sh runs the examples above in a program of its own.
+Generated documents, options, weights, questions and withheld places are checked against a slow, plain model (tests/), for the similarities, ranks, near-duplicates and relevances, and for each turn of an extract. test/many_reports.stet runs fifty reports of 200 passages each, with questions and without and with all but one report withheld, and of 400 with `linked` at 0.3. test/dependencies.stet times passages that list everything they depend on, a question down a long chain and withholding parts of one, and test/imported.sh runs the examples above in a program of its own.
 
 ## What's checked at run time
 Each link's similarity, each match and each rank is checked to lie between 0 and 1, which the proofs rely on. Indexes and sums are checked where they aren't proved. A threshold or least relevance outside 0 to 1, a weight outside its range, a length or budget that's negative or above 2^56, or a place that doesn't exist is the caller's mistake, and panics.
