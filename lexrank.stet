@@ -342,9 +342,9 @@ fn Corpus.choose(
     @is_settled(draft, already_read, relevances, withheld, result, place)
   }
 
+  var candidates = Candidates(relevances, withholding.blocked(@documents, @numbering, withheld))
   ranks = List.filled_by(@ranks.size, number => Rank(@ranks[number] * F64(relevances[number])))
   var coverage = @coverage_of(already_read, relevances), choices = List<Choice>()
-  var candidates = Candidates(relevances, withholding.blocked(@documents, @numbering, withheld))
   while candidates.take_best(coverage, @links, ranks) is some(best) {
     invariant @avoids_repeats(choices)
     invariant @has_exact_context(choices)

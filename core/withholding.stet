@@ -1,5 +1,4 @@
 // Works out which passages can't go in when some are withheld.
-import hint
 import ./numbering as numberings { Numbering }
 import ./passages { Document, Place, all_point_back, dependencies, exists, needs }
 
@@ -20,9 +19,6 @@ pub fn blocked(documents: [Document], numbering: Numbering, withheld: [Place]) -
       result[number] == is_blocked(documents, withheld, place)
     }
   }
-
-  // Inlined, this adds 3% to the instructions of a summary, even one that withholds nothing.
-  hint.no_inline()
 
   var marks = List.filled(numbering.places.size, false)
   if withheld.is_empty() { return marks }
