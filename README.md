@@ -223,20 +223,23 @@ These were all measured on synthetic reports.
   - *Cost:* you have to find them yourself.
 
 ## What's proved
-The proofs take the similarities and ranks as they're computed, and cover what's done with them, with any weights or none, with a question or without, and whatever is withheld. With no question, every passage is relevant, with a relevance of 1. The claims are in lexrank.stet, and the terms that they use are in terms.stet.
+The proofs cover what's done with the similarities and ranks, and not that those numbers are right, which is only tested. So "too similar", "linked", "relevant" and "score" below all go by the numbers as they're computed.
+
+The rules hold with any weights or none, with a question or without, and whatever is withheld. With no question, every passage is relevant, with a relevance of 1. The claims are in lexrank.stet, and the terms that they use are in terms.stet.
 
 For every call of `summarize` that returns:
 - The excerpts' lengths add up to the extract's `length`, which is within the budget.
 - Each excerpt is an unchanged passage of your documents. They're in source order, and none appears twice.
 - Every passage that an excerpt depends on is an excerpt too.
-- No excerpt is from a place that you withheld.
-- The excerpts are exactly the choices and their context. A choice's context is exactly the passages that it depends on, directly or not, which weren't in by its turn.
-- No choice is too similar, by your `too_similar`, to an earlier choice, to that one's context or to its own.
-- Every choice has a token that you haven't set to 0, and isn't a word-for-word copy of something that was read or that came in at an earlier turn.
-- Each choice is relevant, covers some relevant passage further, and has the best score of the relevant passages that could go in at its turn. In a score, a relevant passage counts for its rank times its relevance, even if it's withheld, and any other for nothing. Scores are compared to seven digits, and a tie goes to the first in source order.
+- No excerpt is from a place that you withheld. The same words can still come from another place.
+- The excerpts are exactly the choices and their context. A choice's context is exactly the passages that it depends on, directly or not, which weren't already in when it was chosen.
+- No choice is too similar, by your `too_similar`, to its own context or to anything that was already in. Context itself can repeat what's in.
+- Every choice has a token that you haven't set to 0, and doesn't repeat, token for token, something that was read or was already in.
+- Each choice is relevant, adds something to what was read and included, and has the best score of the relevant passages that could go in next. In a score, a relevant passage counts for its rank times its relevance, even if it's withheld, and any other for nothing.
+- A tie goes to the first in source order. This is proved only of scores that come out the same when they're rounded to seven digits. Two that should be equal can round differently, and then the later passage may win (see REVIEWS.md).
 - The extract doesn't stop early. Each relevant passage that's left out is withheld, depends on one that is, doesn't fit with its dependencies, is too similar to one of them or to an excerpt, or adds nothing to what was read and included.
-- If nothing was read, and some relevant passage that isn't withheld and depends on nothing fits and is fully like itself, the extract isn't empty. That every passage with a token that isn't set to 0 is fully like itself is only tested.
-- A choice stands for exactly the relevant passages outside the extract, withheld or not, that are linked to it more strongly than to any earlier choice, and at least as strongly as to any later one. So none is under two choices.
+- If nothing was read, the extract isn't empty as long as some relevant passage fits, depends on nothing, isn't withheld and has a token that you haven't set to 0. The proof assumes that such a passage's similarity to itself is 1, which is only tested.
+- A choice stands for exactly the relevant passages outside the extract, withheld or not, whose strongest link to a choice is to that one. A tie goes to the earlier choice, so none is under two.
 - With a question, nothing is chosen or stood for unless it, or something that it depends on, has one of the question's tokens that you haven't set to 0. This is proved of the tokens themselves, and doesn't take the similarities on trust.
 
 A relevance is exactly the greater of the passage's match and half the best match among all that it depends on. `relevant_to` lists exactly the relevant passages, in source order, each with its relevance. Neither it nor `summarize` can change the corpus, since both only read it.
