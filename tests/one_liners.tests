@@ -2,7 +2,7 @@
 import ../lexrank {
   Corpus, Document, Extract, Options, Passage, Place, Question, Relevance, Weights,
 }
-import ./samples { tokenize }
+import ./samples { at, tokenize }
 
 pub fn line(text: Str, take depends_on: List<Size> = []) -> Passage {
   Passage { text, tokens: tokenize(text), length: 1, depends_on }
@@ -10,6 +10,9 @@ pub fn line(text: Str, take depends_on: List<Size> = []) -> Passage {
 
 // Reports of one passage each.
 pub fn reports(texts: [Str]) -> List<Document> { texts.map(text => [line(text)]) }
+
+// The first passage of each of these reports.
+pub fn openings(documents: [Size]) -> List<Place> { documents.map(document => at(document, 0)) }
 
 pub fn equally_weighed(take documents: List<Document>) -> Corpus {
   Corpus(documents, Options { weights: Weights {} })

@@ -1,13 +1,10 @@
 import sim
 import tasks
-import ../lexrank { Choice, Corpus, Passage, Place }
+import ../lexrank { Choice, Corpus, Passage }
 import ./one_liners {
-  ask, dams_and_schools, empty, equally_weighed, line, listed, reports, standing,
+  ask, dams_and_schools, empty, equally_weighed, line, listed, openings, reports, standing,
 }
 import ./samples { at, places_in, tokenize }
-
-// The first passage of each of these reports.
-fn openings(documents: [Size]) -> List<Place> { documents.map(document => at(document, 0)) }
 
 test "a copy is chosen in place of a withheld passage and stands for it, which leaves no trace" {
   corpus = equally_weighed(dams_and_schools())
