@@ -9,7 +9,9 @@ import ./core/centrality { Rank }
 import ./core/coverage as coverages { Candidates, Coverage, scores_only_fall }
 import ./core/draft as drafts { Draft }
 import ./core/numbering as numberings { Numbering }
-import ./core/passages { all_point_back, exists, in_source_order, needs, tokens_at, total_length }
+import ./core/passages {
+  all_point_back, exists, has_in_a_row, in_source_order, needs, tokens_at, total_length,
+}
 import ./core/relevance as asking
 import ./core/similarity { Index, Link, beats, is_row, meets }
 import ./core/weights as weighing { is_blank, is_ignored }
@@ -138,6 +140,24 @@ pub fn Corpus.near_duplicates(self, place: Place) -> List<Place> {
   proof repeats_are_linked(self, place, number)
   links = @links[number].filter(link => link.to != number and link.strength >= @options.too_similar)
   links.map(link => @numbering.places[link.to])
+}
+
+// This passage and its copies, in source order, to pass as `withheld`. A copy has the same text, or
+// has all of this one's tokens in a row, whatever they weigh. A passage with no tokens is matched
+// by its text alone.
+pub fn Corpus.with_copies(self, place: Place) -> List<Place> {
+  require @has(place)
+  claim every other: Place {
+    result.has(other) == (@has(other) and @reprints(other, place))
+  }
+
+  claim in_source_order(result)
+
+  original = @documents[place.document][place.passage]
+  similar = @near_duplicates(place)
+  @numbering.places.filter(other => {
+    @documents[other.document][other.passage].text == original.text or similar.has(other)
+  })
 }
 
 // The passages that are relevant to a question, in source order.
@@ -287,6 +307,30 @@ pub fn Corpus.summarize(
   proof relevant_bears_on(self, question)
   proof does_no_harm(self, budget, already_read, relevances, withheld, attributed)
   Extract { excerpts: draft.excerpts(@documents), choices: attributed, length: draft.length }
+}
+
+// Once a passage is withheld with its copies, no excerpt has its text or all its tokens in a row,
+// whatever else is withheld, read or asked.
+pub proof fn withheld_words_stay_out(
+  corpus: Corpus,
+  place: Place,
+  budget: Size,
+  already_read: [List<Text>],
+  question: Question?,
+  withheld: [Place],
+) {
+  require corpus.has(place)
+
+  spec original = corpus.documents[place.document][place.passage]
+  claim if corpus.with_copies(place) returns copies
+      and (every each in copies { withheld.has(each) })
+      and corpus.summarize(budget, already_read, question, withheld) returns extract {
+    every excerpt in extract.excerpts {
+      excerpt.passage.text != original.text
+        and (original.tokens.is_empty()
+          or not has_in_a_row(excerpt.passage.tokens, original.tokens))
+    }
+  }
 }
 
 // Each passage's relevance, or 0 if it isn't relevant. With no question, all are fully relevant.

@@ -11,6 +11,17 @@ spec fn Corpus.is_too_similar(self, place: Place, other: Place) -> Bool {
   other != place and meets(@similarity(tokens_at(@documents, place), other), @options.too_similar)
 }
 
+// The passage has the original's text. Or the original has tokens, and the passage has them all in
+// a row.
+spec fn Corpus.reprints(self, place: Place, original: Place) -> Bool {
+  require exists(@documents, place), exists(@documents, original)
+
+  passage = @documents[place.document][place.passage]
+  source = @documents[original.document][original.passage]
+  passage.text == source.text
+    or (not source.tokens.is_empty() and has_in_a_row(passage.tokens, source.tokens))
+}
+
 // The same similarity if it makes a link, and otherwise 0.
 spec fn Corpus.strength(self, tokens: [Text], place: Place) -> F32 {
   opaque

@@ -66,6 +66,11 @@ pub fn tokens_at(documents: [Document], place: Place) -> [Text] {
   passage.tokens
 }
 
+// The run's tokens are all among these, in order, with nothing between them.
+pub spec fn has_in_a_row(tokens: [Text], run: [Text]) -> Bool {
+  any start in 0..=tokens.size - run.size { tokens[start..start + run.size] == run }
+}
+
 // Each place comes after all those before it in the list, so none is there twice.
 pub spec fn in_source_order(places: [Place]) -> Bool {
   every later in 0..places.size {

@@ -1,16 +1,7 @@
 // The README's way to withhold a passage's copies.
-import ../lexrank { Corpus, Document, Passage, Place }
+import ../lexrank { Corpus, Document, Passage }
 import ./one_liners { empty, line, openings, reports, standing }
 import ./samples { at, places_in }
-
-// As the README says: the passages with the same text, and the near-duplicates.
-fn with_copies(corpus: Corpus, original: Place) -> List<Place> {
-  text = corpus.documents[original.document][original.passage].text
-  places_in(corpus.documents).filter(place => {
-    corpus.documents[place.document][place.passage].text == text
-      or corpus.near_duplicates(original).has(place)
-  })
-}
 
 const wire = "the elm valley dam broke on monday after heavy rain"
 
@@ -19,12 +10,12 @@ fn bylined(number: Int) -> Document { [line("{wire} first{number} last{number}")
 test "a sentence isn't reprinted from the many reports that add a byline to it" {
   carriers = reports([wire]) + List.filled_by(49, n => bylined(n + 1))
   corpus = Corpus(carriers)
-  withheld = with_copies(corpus, at(0, 0))
+  withheld = corpus.with_copies(at(0, 0))
   expect corpus.summarize(1, withheld: withheld) == empty()
   expect withheld == places_in(carriers)
 
   retold = Corpus(carriers + reports(["the dam gave way"]))
-  expect with_copies(retold, at(0, 0)) == withheld
+  expect retold.with_copies(at(0, 0)) == withheld
   expect retold.summarize(1, withheld: withheld).choices.map(choice => choice.place) == [at(50, 0)]
 }
 
@@ -38,11 +29,11 @@ test "a longer passage that quotes a sentence is a copy, and a rewording isn't" 
   ])
 
   corpus = Corpus(documents)
-  withheld = with_copies(corpus, at(0, 0))
+  withheld = corpus.with_copies(at(0, 0))
   expect withheld == openings([0, 1])
   expect standing(corpus.summarize(1, withheld: withheld)) == [(at(2, 0), 3)]
 
   // A passage with no tokens is matched by its text alone.
   dividers = ["* * *", "* * *", "---"].map(text => [Passage { text, tokens: [], length: 1 }].list())
-  expect with_copies(Corpus(documents + dividers), at(4, 0)) == openings([4, 5])
+  expect Corpus(documents + dividers).with_copies(at(4, 0)) == openings([4, 5])
 }
