@@ -18,8 +18,9 @@ None.
 12. A question changes no rarity, link, rank or near-duplicate, and leaves no trace on later calls.
 13. A passage that I withhold is never in my extract, as a choice or as context.
 14. Withholding changes no rarity, link, rank, near-duplicate or relevance, and leaves no trace on later calls.
+15. If I withhold a passage with its copies, no passage of my extract has its text, or all its tokens in a row.
 
-These hold with any weights, and with a question or without. A passage whose tokens all weigh 0 counts, here and below, as having none. With a question, only relevant passages could go in, add to a score or be stood for. A passage couldn't go in if it's withheld, or if it depends on one that is, directly or through others.
+These hold with any weights, and with a question or without. A passage whose tokens all weigh 0 counts, here and below, as having none, except that copies are found by all their tokens. With a question, only relevant passages could go in, add to a score or be stood for. A passage couldn't go in if it's withheld, or if it depends on one that is, directly or through others.
 
 ## Other rules
 - Of passages with equal scores, the first in source order is chosen.
@@ -44,5 +45,5 @@ These hold with any weights, and with a question or without. A passage whose tok
 - A question with no tokens makes nothing relevant, which isn't the same as giving no question.
 - A passage that's withheld, or depends on one that is, still counts in others' scores, passes on its match and can be stood for. It discounts nothing and bars nothing as too similar.
 - A withheld passage that was also read still counts as read, and still keeps out what depends on it.
-- A place is withheld, and not its words, so a copy elsewhere can be chosen or come in as context.
+- A place is withheld, and not its words, so a copy elsewhere can be chosen or come in as context, unless it's withheld too.
 - The order of the withheld places doesn't matter, and nor do repeats. One that doesn't exist panics, whatever the budget or question.

@@ -41,7 +41,8 @@ demo/main.stet goes further, with stop words, pronouns and a follow-up summary. 
 | `corpus.relevant_to(question)` | Lists the passages that are relevant to a question, in source order, each with its `place` and `relevance`. |
 | `corpus.rank(place)` | Returns a passage's LexRank. The ranks add up to 1. |
 | `corpus.near_duplicates(place)` | Lists the passages that are too similar to this one. |
-| `corpus.has(place)` | Says whether a place exists, which the last two calls require, as `withheld` does. |
+| `corpus.with_copies(place)` | Lists this passage and its copies, in source order, to pass as `withheld`. |
+| `corpus.has(place)` | Says whether a place exists, which the last three calls require, as `withheld` does. |
 
 An `Extract` has the `excerpts` to show, in source order, their total `length`, and the `choices`, best first. Each choice has its `place`, the `context` that it brought in, and the passages that it `stands_for`.
 
@@ -115,19 +116,6 @@ fn report(text: Str) -> Document {
   [Passage { text, length: 1, tokens: text.words().map(word => word.lower_ascii()) }]
 }
 
-// The places of all the passages that have this one's text, itself included.
-fn with_copies(corpus: Corpus, original: Place) -> List<Place> {
-  text = corpus.documents[original.document][original.passage].text
-  var places = List<Place>()
-  for document, passages in corpus.documents {
-    for passage, each in passages {
-      if each.text == text { places.push(Place { document, passage }) }
-    }
-  }
-
-  places
-}
-
 fn show(corpus: Corpus, withheld: [Place]) {
   extract = corpus.summarize(budget: 1, withheld: withheld)
   for excerpt in extract.excerpts {
@@ -139,26 +127,29 @@ fn main() {
   corpus = Corpus([
     report("Schools are shut"),
     report("The old dam broke on Monday"),
-    report("The old dam broke on Monday"),
+    report("Officials say the old dam broke on Monday"),
     report("The old dam gave way"),
   ])
 
   wire = Place { document: 1, passage: 0 }
   show(corpus, [])
   show(corpus, [wire])
-  show(corpus, with_copies(corpus, wire))
+  show(corpus, corpus.with_copies(wire))
 }
 ```
 ```text
 Report 1: The old dam broke on Monday
-Report 2: The old dam broke on Monday
+Report 2: Officials say the old dam broke on Monday
 Report 3: The old dam gave way
 ```
 
 - A withheld passage is never in the extract, even as context. So **a passage that depends on it, directly or not, can't go in either.** The best passage that can is chosen instead, and if none can, the extract is empty.
 - Both kinds still count in other passages' scores, and a choice stands for them as for any passage outside the extract. Neither counts as read or included, so they discount nothing, and nothing is refused for being like them.
-- **You withhold a place, and not its words,** so a copy elsewhere can still go in. To withhold the copies too, list their places, as `with_copies` does above.
-- To catch edited copies as well, add `corpus.near_duplicates(place)` to the list. That also withholds any rewording that's too similar, so the story may go untold. It's no substitute for comparing texts, since a passage with no tokens has no near-duplicates, and its copy can come in as context.
+- **You withhold a place, and not its words,** so a copy elsewhere can still go in. To keep the words out, withhold `corpus.with_copies(place)`, as above. For several passages, join their lists.
+- `with_copies` lists each passage that has the same text, or that has all this one's tokens, in order, with nothing between them. Weights play no part, so a token of weight 0 counts like any other. A passage with no tokens is matched by its text alone.
+- It lists a lot for a passage of one or two common tokens. And give your passages their `text`, since all those without one have the same text.
+- **A copy that was changed in the middle isn't caught.** Nor is one that was cut short, or split between two passages.
+- Adding `corpus.near_duplicates(place)` to the list catches only some of those. **It can miss every copy when many short reports carry the passage,** since the words that they share then weigh little. It also withholds any rewording that's too similar, so the story may go untold.
 - The order of the places doesn't matter, and nor do repeats. One that doesn't exist panics, so test it with `corpus.has` if you aren't sure.
 - It works with a question, with what was read and with any weights, and changes no rank, near-duplicate or relevance.
 
@@ -232,6 +223,7 @@ For every call of `summarize` that returns:
 - Each excerpt is an unchanged passage of your documents. They're in source order, and none appears twice.
 - Every passage that an excerpt depends on is an excerpt too.
 - No excerpt is from a place that you withheld. The same words can still come from another place.
+- If you withheld all that `with_copies` lists for a passage, no excerpt has that passage's text. If it has tokens, no excerpt has them all in a row.
 - The excerpts are exactly the choices and their context. A choice's context is exactly the passages that it depends on, directly or not, which weren't already in when it was chosen.
 - No choice is too similar, by your `too_similar`, to its own context or to anything that was already in. Context itself can repeat what's in.
 - Every choice has a token that you haven't set to 0, and doesn't repeat, token for token, something that was read or was already in.
@@ -244,7 +236,7 @@ For every call of `summarize` that returns:
 
 A relevance is exactly the greater of the passage's match and half the best match among all that it depends on. `relevant_to` lists exactly the relevant passages, in source order, each with its relevance. Neither it nor `summarize` can change the corpus, since both only read it.
 
-`Corpus` keeps your documents and options as they are, and fails exactly when a dependency doesn't point back. It links exactly the passages whose similarity is above 0 and reaches `linked` or `too_similar`. `near_duplicates` lists exactly the other passages that are too similar, in source order.
+`Corpus` keeps your documents and options as they are, and fails exactly when a dependency doesn't point back. It links exactly the passages whose similarity is above 0 and reaches `linked` or `too_similar`. `near_duplicates` lists exactly the other passages that are too similar, in source order. `with_copies` lists exactly the passages that have the same text or all the tokens in a row, in source order, and that's proved of the text and tokens themselves.
 
 ## What's only tested
 - That a similarity is the cosine of TF-IDF vectors, or of your weights, and so is the same in both directions. The proofs measure it from the choice's side, or the question's. So it's only tested that a match has the right value, and that a passage which has one of the question's tokens does match.

@@ -154,9 +154,8 @@ pub fn Corpus.with_copies(self, place: Place) -> List<Place> {
   claim in_source_order(result)
 
   original = @documents[place.document][place.passage]
-  similar = @near_duplicates(place)
   @numbering.places.filter(other => {
-    @documents[other.document][other.passage].text == original.text or similar.has(other)
+    passages.is_copy(@documents[other.document][other.passage], original)
   })
 }
 

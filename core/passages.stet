@@ -1,7 +1,7 @@
 // What the caller supplies.
 
 pub data Passage {
-  // Never looked at. It's carried into the extract, for the caller to show.
+  // Only compared to find copies. It's carried into the extract, for the caller to show.
   text: Text = "",
   // Compared exactly, so fold their case, stem them and drop stop words first if you want that.
   tokens: List<Text>,
@@ -9,6 +9,17 @@ pub data Passage {
   length: Size,
   // The positions, from 0, of the earlier passages in its document that it can't be read without.
   depends_on: List<Size> = [],
+}
+
+// Whether this passage has the original's text, or all its tokens in a row if it has any.
+pub fn is_copy(passage: Passage, original: Passage) -> Bool {
+  if passage.text == original.text { return true }
+  if original.tokens.is_empty() { return false }
+  for start in 0..=passage.tokens.size - original.tokens.size {
+    if passage.tokens[start..].starts_with(original.tokens) { return true }
+  }
+
+  false
 }
 
 // A document's passages, in the order that they're read.

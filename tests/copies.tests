@@ -1,5 +1,5 @@
 // The README's way to withhold a passage's copies.
-import ../lexrank { Corpus, Document, Passage }
+import ../lexrank { Corpus, Document, Options, Passage, Weights }
 import ./one_liners { empty, line, openings, reports, standing }
 import ./samples { at, places_in }
 
@@ -36,4 +36,38 @@ test "a longer passage that quotes a sentence is a copy, and a rewording isn't" 
   // A passage with no tokens is matched by its text alone.
   dividers = ["* * *", "* * *", "---"].map(text => [Passage { text, tokens: [], length: 1 }].list())
   expect Corpus(documents + dividers).with_copies(at(4, 0)) == openings([4, 5])
+}
+
+test "a copy can start anywhere, even inside a false start, and weights play no part" {
+  documents = reports(["a a b", "a a a b", "a a b c", "a a", "a a c b", "a ab", "b a a"])
+  corpus = Corpus(documents, Options { weights: Weights { others: each(0.0, 1.0) } })
+  expect corpus.with_copies(at(0, 0)) == openings([0, 1, 2])
+}
+
+test "a copy doesn't come in as context" {
+  quoting = [line("they say the dam broke"), line("it flooded", [0])]
+  corpus = Corpus([[line("the dam broke")], quoting])
+  expect corpus.summarize(9, withheld: corpus.with_copies(at(0, 0))) == empty()
+}
+
+// The rest are the README's limits.
+
+test "passages with the same text are copies whatever their tokens, even if the text is empty" {
+  text = each("The dam broke", "")
+  corpus = Corpus([[Passage { ..line("dam"), text }], [Passage { ..line("broke"), text }]])
+  expect corpus.with_copies(at(0, 0)) == openings([0, 1])
+}
+
+test "a copy that was changed in the middle, cut short or split isn't caught" {
+  edited = reports(["the dam broke", "the old dam broke", "the dam"])
+  corpus = Corpus(edited + [[line("the dam"), line("broke")]])
+  expect corpus.with_copies(at(0, 0)) == [at(0, 0)]
+}
+
+test "near-duplicates catch such copies in a few short reports, and miss them all in many" {
+  edited = List.filled_by(49, n => reports([wire.replace("dam", "dam first{n} last{n}")])[0])
+  expect Corpus(reports([wire]) + edited[..3]).near_duplicates(at(0, 0)) == openings([1, 2, 3])
+
+  many = Corpus(reports([wire]) + edited)
+  expect many.with_copies(at(0, 0)) + many.near_duplicates(at(0, 0)) == [at(0, 0)]
 }

@@ -99,7 +99,7 @@ test "a copy of a withheld passage can come in as context" {
     == [Choice { place: at(1, 1), context: [at(1, 0)], stands_for: [at(0, 1)] }]
 }
 
-// The README's advice on copies.
+// Why near-duplicates aren't the way to find copies.
 
 test "near-duplicates take in rewordings as well as copies" {
   corpus = equally_weighed(reports(["dam broke monday", "dam broke monday", "dam broke tuesday"]))
