@@ -23,7 +23,7 @@ None.
 These hold with any weights, and with a question or without. A passage whose tokens all weigh 0 counts, here and below, as having none, except that copies are found by all their tokens. With a question, only relevant passages could go in, add to a score or be stood for. A passage couldn't go in if it's withheld, or if it depends on one that is, directly or through others.
 
 ## Other rules
-- Of passages with equal scores, the first in source order is chosen.
+- Of passages with equal scores, the first in source order is chosen, also with a question, with what was read and with passages withheld. Scores within one part in a million can count as equal, in rule 6 too, and one that's higher by more always wins.
 - Length decides only whether a passage fits. A short one gets no bonus, and a choice gets no credit for its context.
 - A passage with no tokens is never chosen, but can come in as context.
 - Context counts as included. It discounts and bars later choices, and a passage isn't chosen if it's too similar to its own context.

@@ -193,6 +193,9 @@ With weights, the choices stand for [199]
 2. Ranks come from a random walk over the links, weighted by similarity, with a damping of 0.85.
 3. A passage's score is the rank of itself and of those linked to it, each weighted by how much better it resembles them than anything chosen or read does.
 4. The best passage that fits with its dependencies is chosen, and scores are discounted again, until nothing more can be added. This is greedy, so another set of passages may fill the budget better.
+5. A tie goes to the first passage in source order, so put the source that you prefer first. Rounding can set equal scores slightly apart, so a tie has a margin of half a part in a million. A score that's higher by more than one part in a million wins.
+
+**Rounding could still split a true tie, by rare chance.** That takes a third passage whose score puts the edge of the margin just between the two, or scores that are made of tiny differences between similarities, which are kept to only seven digits. Which of two choices stands for a passage that's equally like both also goes by those seven digits.
 
 Building a corpus takes time in proportion to the square of the number of passages, and 8 bytes for each link in each direction. On synthetic prose, 10,000 passages took 0.2 s, and 50,000 took 4 s. A summary then took at most about a tenth of that, so keep the corpus if you want several. If most passages are linked to each other, a summary can take longer than the corpus did, and 10,000 passages need 800 MB.
 
@@ -227,8 +230,8 @@ For every call of `summarize` that returns:
 - The excerpts are exactly the choices and their context. A choice's context is exactly the passages that it depends on, directly or not, which weren't already in when it was chosen.
 - No choice is too similar, by your `too_similar`, to its own context or to anything that was already in. Context itself can repeat what's in.
 - Every choice has a token that you haven't set to 0, and doesn't repeat, token for token, something that was read or was already in.
-- Each choice is relevant, adds something to what was read and included, and has the best score of the relevant passages that could go in next. In a score, a relevant passage counts for its rank times its relevance, even if it's withheld, and any other for nothing.
-- A tie goes to the first in source order. This is proved only of scores that come out the same when they're rounded to seven digits. Two that should be equal can round differently, and then the later passage may win (see REVIEWS.md).
+- Each choice is relevant, adds something to what was read and included, and scores within one part in a million of the best of the relevant passages that could go in next. In a score, a relevant passage counts for its rank times its relevance, even if it's withheld, and any other for nothing.
+- Each earlier passage that could go in next has a lower score than the choice, so of scores that come out the same to seven digits, the first wins. That the first also wins when rounding has set equal scores apart is only tested.
 - The extract doesn't stop early. Each relevant passage that's left out is withheld, depends on one that is, doesn't fit with its dependencies, is too similar to one of them or to an excerpt, or adds nothing to what was read and included.
 - If nothing was read, the extract isn't empty as long as some relevant passage fits, depends on nothing, isn't withheld and has a token that you haven't set to 0. The proof assumes that such a passage's similarity to itself is 1, which is only tested.
 - A choice stands for exactly the relevant passages outside the extract, withheld or not, whose strongest link to a choice is to that one. A tie goes to the earlier choice, so none is under two.
@@ -242,6 +245,7 @@ A relevance is exactly the greater of the passage's match and half the best matc
 - That a similarity is the cosine of TF-IDF vectors, or of your weights, and so is the same in both directions. The proofs measure it from the choice's side, or the question's. So it's only tested that a match has the right value, and that a passage which has one of the question's tokens does match.
 - That with your weights, how alike two passages are depends on no other passage, and a token of weight 0 makes no difference to it.
 - That the ranks are LexRank's, that they add up to 1, and that `rank` returns the right one.
+- That equal scores tie however they were rounded. tests/ties.tests tries 1,680 corpora of groups that mirror each other, each also with a question, with what was read and with passages withheld, and groups that tie without being alike.
 - That a call returns, and how long it takes.
 
 Generated documents, options, weights, questions and withheld places are checked against a slow, plain model (tests/), for the similarities, ranks, near-duplicates and relevances, and for each turn of an extract. test/many_reports.stet runs fifty reports of 200 passages each, with questions and without and with all but one report withheld, and of 400 with `linked` at 0.3. test/dependencies.stet times passages that list everything they depend on, a question down a long chain and withholding parts of one, and test/imported.sh runs the examples above in a program of its own.

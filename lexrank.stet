@@ -6,14 +6,14 @@ part terms, proofs/lemmas
 
 import ./core/attribution
 import ./core/centrality { Rank }
-import ./core/coverage as coverages { Candidates, Coverage, scores_only_fall }
+import ./core/coverage as coverages { Candidates, Coverage, prevails, scores_only_fall }
 import ./core/draft as drafts { Draft }
 import ./core/numbering as numberings { Numbering }
 import ./core/passages {
   all_point_back, exists, has_in_a_row, in_source_order, needs, tokens_at, total_length,
 }
 import ./core/relevance as asking
-import ./core/similarity { Index, Link, beats, is_row, meets }
+import ./core/similarity { Index, Link, is_row, meets }
 import ./core/weights as weighing { is_blank, is_ignored }
 import ./core/withholding { is_blocked }
 
@@ -235,7 +235,7 @@ pub fn Corpus.summarize(
   claim @has_exact_context(result.choices)
 
   // Each choice is relevant, adds something, and scores best of those that could be chosen at its
-  // turn. The extract only stops when no other passage could be chosen.
+  // turn, or ties with the best. The extract only stops when no other passage could be chosen.
   claim every choice in result.choices { @is_relevant(relevances, choice.place) }
   claim @all_add_something(already_read, relevances, result.choices)
   claim @all_are_best(budget, already_read, relevances, withheld, result.choices)

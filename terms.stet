@@ -225,9 +225,9 @@ spec fn Corpus.all_are_best(
   }
 }
 
-// No passage that could be chosen next scores higher than this one, and no earlier one ties with
-// it. Only one set of levels meets `is_coverage_of`, and one of ranks `are_ranks_for`, so each
-// `any` just names it.
+// Of the passages that could be chosen next, each earlier one scores less than this one, and none
+// scores more by over one part in a million. Only one set of levels meets `is_coverage_of`, and one
+// of ranks `are_ranks_for`, so each `any` just names it.
 spec fn Corpus.is_best(
   self,
   budget: Size,
@@ -261,7 +261,12 @@ spec fn Corpus.wins(
   0 <= own < @links.size and every number, rival in @numbering.places {
     if not brings(choices, rival)
         and @could_choose(budget, already_read, relevances, withheld, choices, rival) {
-      beats(own, coverage.score(@links[own], ranks), number, coverage.score(@links[number], ranks))
+      prevails(
+        own,
+        coverage.score(@links[own], ranks),
+        number,
+        coverage.score(@links[number], ranks),
+      )
     }
   }
 }

@@ -370,7 +370,7 @@ proof fn beats_the_rest(
 
   require every number, rival in corpus.numbering.places {
     corpus.is_settled(draft, already_read, relevances, withheld, choices, rival)
-      or beats(
+      or prevails(
         best,
         coverage.score(corpus.links[best], ranks),
         number,
