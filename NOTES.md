@@ -26,9 +26,11 @@ These hold with any weights, and with a question or without. A passage whose tok
 - Of passages with equal scores, the first in source order is chosen, also with a question, with what was read and with passages withheld. Scores within one part in a million can count as equal, in rule 6 too, and one that's higher by more always wins.
 - Length decides only whether a passage fits. A short one gets no bonus, and a choice gets no credit for its context.
 - A passage with no tokens is never chosen, but can come in as context.
-- Context counts as included. It discounts and bars later choices, and a passage isn't chosen if it's too similar to its own context.
+- Context counts as included. It discounts and bars later choices, and a passage isn't chosen if it's too similar to its own context, even if it's the only answer to the question.
 - Context comes in even if it repeats something in the extract or something already read, and it's paid for from the budget.
-- A passage that was read word for word is never chosen. One that's only close to it is discounted and not barred, since it may be a correction. What was read changes no rank.
+- What was read hides the same tokens in any order, or in the same proportions. Such a passage is never chosen, even if it's a correction, as "jones beat smith" is of "smith beat jones". One that's only close to what was read is discounted and not barred. What was read changes no rank.
+- Word order and meaning are ignored, so a choice can hide its opposite and stand for it.
+- Passages are compared without their context, so the same words about two people count as a repeat.
 - A passage outside the extract belongs to the one choice that it's most like, or to the earlier of two that tie. If it's linked to no choice, or isn't relevant to the question, nothing stands for it. Context stands for nothing.
 - Passages that share no token are never linked or too similar, even with a threshold of 0. If `too_similar` is below `linked`, passages are linked from `too_similar` up.
 - Only similarity above 0.1 adds to a score, whatever `linked` is, since less than that is mostly chance.

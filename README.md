@@ -203,6 +203,22 @@ A question takes about as long as a summary, or less if few passages are relevan
 
 Withholding adds one pass over the passages and the places that you list, and reads the lists of dependencies that follow a withheld passage in its document. That took 2 ms at most on 50,000 passages, even with each listed ten times, and 8 ms on 4.5 million dependencies, where a summary took from 1 ms to 0.2 s. A summary with much withheld is quicker, since it has fewer passages to try. But it can meet the slow case above, if the withheld passage would have used up the room: on a rising chain of 20,000 with room for half, that took 3 s, against 5 ms with nothing withheld.
 
+## Where it hides news
+Tokens alone can't settle what's a repeat. So an extract can leave out news with no warning, and `stands_for` doesn't mean "agrees with". Know these limits before you rely on one.
+
+- **Word order and meaning are ignored, so a choice can hide its opposite and stand for it.** "The water is safe to drink" stands for "the water is not safe to drink", at any budget.
+  - *Remedy:* raise `too_similar`. At 0.95, both are chosen.
+  - *Cost:* rewordings get in too, and use up the budget. The opposite is still stood for if there's no room for it, or if the two are so long that one word leaves them 0.95 alike.
+- **What you've read hides the same tokens in any order,** and so does a choice. Having read "smith beat jones", you're never shown "jones beat smith".
+  - *Remedy:* make each pair of neighboring words a token too, in the passages and in what was read. To keep both in one extract, also raise `too_similar` to 0.95.
+  - *Cost:* there are nearly twice as many tokens, and rewordings are less alike, so a story can be told twice. Put each pair between its words, as in `["smith", "smith beat", "beat"]`. If the pairs come last, `with_copies` misses a copy inside a longer passage.
+- **Passages are compared without their context, so the same words about two people count as a repeat.** "He admitted it", about Smith, stands for the same words about Jones, which are left out.
+  - *Remedy:* give each the token of the person's name in place of "he", and raise `too_similar` to 0.95. It takes both. The passages' texts needn't change.
+  - *Cost:* you have to work out whom each pronoun means, and rewordings get in, as above.
+- **A passage that's too similar to its own context is never chosen, even if it's the only answer to your question.** If "when that elm valley dam broke on monday four died" depends on "the elm valley dam broke on monday", asking about "died" gives an empty extract. `relevant_to` still lists the answer.
+  - *Remedy:* raise `too_similar`. At 0.95, the answer is chosen, with its context.
+  - *Cost:* rewordings get in, as above, and the extract says much of the context twice. An answer that only adds a word to a long context is still barred.
+
 ## Where it chooses badly
 These were all measured on synthetic reports.
 
@@ -246,6 +262,7 @@ A relevance is exactly the greater of the passage's match and half the best matc
 - That with your weights, how alike two passages are depends on no other passage, and a token of weight 0 makes no difference to it.
 - That the ranks are LexRank's, that they add up to 1, and that `rank` returns the right one.
 - That equal scores tie however they were rounded. tests/ties.tests tries 1,680 corpora of groups that mirror each other, each also with a question, with what was read and with passages withheld, and groups that tie without being alike.
+- The limits under "Where it hides news", and their remedies (tests/repeats.tests).
 - That a call returns, and how long it takes.
 
 Generated documents, options, weights, questions and withheld places are checked against a slow, plain model (tests/), for the similarities, ranks, near-duplicates and relevances, and for each turn of an extract. test/many_reports.stet runs fifty reports of 200 passages each, with questions and without and with all but one report withheld, and of 400 with `linked` at 0.3. test/dependencies.stet times passages that list everything they depend on, a question down a long chain and withholding parts of one, and test/imported.sh runs the examples above in a program of its own.
