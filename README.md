@@ -203,6 +203,8 @@ A question takes about as long as a summary, or less if few passages are relevan
 
 Withholding adds one pass over the passages and the places that you list, and reads the lists of dependencies that follow a withheld passage in its document. That took 2 ms at most on 50,000 passages, even with each listed ten times, and 8 ms on 4.5 million dependencies, where a summary took from 1 ms to 0.2 s. A summary with much withheld is quicker, since it has fewer passages to try. But it can meet the slow case above, if the withheld passage would have used up the room: on a rising chain of 20,000 with room for half, that took 3 s, against 5 ms with nothing withheld.
 
+`with_copies` reads each passage once, which took 0.2 ms on 10,000. The slow case is a huge passage that repeats itself, where a match can run long at every token. Looking for 10,000 of one token and then another, in 100,000 of the first, took 4 s.
+
 ## Where it hides news
 Tokens alone can't settle what's a repeat. So an extract can leave out news with no warning, and `stands_for` doesn't mean "agrees with". Know these limits before you rely on one.
 
@@ -265,7 +267,7 @@ A relevance is exactly the greater of the passage's match and half the best matc
 - The limits under "Where it hides news", and their remedies (tests/repeats.tests).
 - That a call returns, and how long it takes.
 
-Generated documents, options, weights, questions and withheld places are checked against a slow, plain model (tests/), for the similarities, ranks, near-duplicates and relevances, and for each turn of an extract. test/many_reports.stet runs fifty reports of 200 passages each, with questions and without and with all but one report withheld, and of 400 with `linked` at 0.3. test/dependencies.stet times passages that list everything they depend on, a question down a long chain and withholding parts of one, and test/imported.sh runs the examples above in a program of its own.
+Generated documents, options, weights, questions and withheld places are checked against a slow, plain model (tests/), for the similarities, ranks, near-duplicates and relevances, and for each turn of an extract. test/many_reports.stet runs fifty reports of 200 passages each, with questions and without, with all but one report withheld and with a passage's copies withheld. It also runs reports of 400 with `linked` at 0.3, and 10,000 passages that tie. test/dependencies.stet times passages that list everything they depend on, a question down a long chain and withholding parts of one, and test/imported.sh runs the examples above in a program of its own.
 
 ## What's checked at run time
 Each link's similarity, each match and each rank is checked to lie between 0 and 1, which the proofs rely on. Indexes and sums are checked where they aren't proved. A threshold or least relevance outside 0 to 1, a weight outside its range, a length or budget that's negative or above 2^56, or a place that doesn't exist is the caller's mistake, and panics.

@@ -115,12 +115,39 @@ fn check_withholding(take reports: List<Document>) {
   check(told.all(choice => choice.stands_for.size >= last), "each speaks for all")
 }
 
+// Every other report quotes the first one's opening, between two words of its own.
+fn check_copies(take reports: List<Document>) {
+  quoted = copy reports[0][0].tokens
+  for document in 1..report_count {
+    reports[document][0].tokens = ["by{document}"] + quoted + ["end{document}"]
+  }
+
+  // Passages with no text would all be copies.
+  for document, edit passages in reports {
+    for position, edit passage in passages { passage.text = "{document}.{position}" }
+  }
+
+  corpus = Corpus(reports)
+  start = Clock.monotonic()
+  copies = corpus.with_copies(Place { document: 0, passage: 0 })
+  Console.print("{copies.size} copies: found in {Clock.monotonic() - start}")
+  check(
+    copies == List.filled_by(report_count, document => Place { document, passage: 0 }),
+    "just the openings are copies",
+  )
+  check(
+    corpus.summarize(200, withheld: copies).excerpts.all(excerpt => excerpt.place.passage > 0),
+    "none of them is in",
+  )
+}
+
 fn main() {
   total = report_size * report_count
   reports = fifty_reports(report_size)
   check_brief_summary("a brief summary", reports, Options {})
   check_questions(reports)
   check_withholding(reports)
+  check_copies(reports)
 
   // At twice the size, filler leads unless `linked` is raised.
   check_brief_summary("longer reports", fifty_reports(2 * report_size), Options { linked: 0.3 })
