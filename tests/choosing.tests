@@ -1,5 +1,6 @@
 import random
 import ../lexrank { Corpus, Document, Extract, Options, Passage, Place }
+import ./one_liners { line, reports, standing }
 import ./samples { at, document, passage, tokenize }
 
 fn texts(extract: Extract) -> List<Text> { extract.excerpts.map(excerpt => excerpt.passage.text) }
@@ -34,10 +35,19 @@ test "a sentence that fifty reports repeat beats one that two do, though their r
   expect chosen(corpus.summarize(2)) == [at(2, 0)]
 }
 
+test "a footer that one report has 51 times beats a story that fifty tell, unless it has no tokens" {
+  stories = reports(List.filled(50, "dam broke"))
+  footer = line("subscribe today")
+  expect standing(Corpus(stories + [List.filled(51, footer)]).summarize(1)) == [(at(50, 0), 50)]
+
+  blank = Passage { ..footer, tokens: [] }
+  expect standing(Corpus(stories + [List.filled(51, blank)]).summarize(1)) == [(at(0, 0), 49)]
+}
+
 test "chance resemblances between filler don't outweigh a story that every report tells" {
   // The filler's words follow Zipf's law, as they do in prose whose stop words have been left in.
   var rng = random.new(1)
-  reports = List.filled_by(10, _ => List.filled_by(100, position => {
+  documents = List.filled_by(10, _ => List.filled_by(100, position => {
     var tokens = List.filled_by(8 + rng.below(12), _ => "w{30_000.0.pow(rng.float()).floor()}")
     if position == 7 {
       tokens += tokenize("old Elm Valley dam broke early Monday flooding town")
@@ -46,7 +56,7 @@ test "chance resemblances between filler don't outweigh a story that every repor
     Passage { tokens, length: 1 }
   }))
 
-  expect chosen(Corpus(reports).summarize(1)).map(place => place.passage) == [7]
+  expect chosen(Corpus(documents).summarize(1)).map(place => place.passage) == [7]
 }
 
 test "a shorter passage is chosen when the best one doesn't fit" {
@@ -76,6 +86,12 @@ test "with no passages, no tokens or no budget, the extract is empty" {
   expect Corpus([[], []]).summarize(10) == empty
   expect Corpus([document(["", ""])]).summarize(10) == empty
   expect Corpus(news()).summarize(each(0, 2)) == empty
+}
+
+test "a passage of length 0 fits in a budget of 0" {
+  corpus = Corpus([[line("dam broke")], [Passage { ..line("school shut"), length: 0 }]])
+  extract = corpus.summarize(0)
+  expect texts(extract) == ["school shut"] and extract.length == 0
 }
 
 test "a lone passage is its own summary" {
@@ -134,6 +150,12 @@ test "a passage that was read word for word is never chosen, but an update of it
   corpus = Corpus([document(["flood toll rises to ten", "flood toll rises to twelve"])])
   read_before = [tokenize("flood toll rises to ten")]
   expect texts(corpus.summarize(100, read_before)) == ["flood toll rises to twelve"]
+}
+
+test "what was read hides the same tokens in the same proportions, and in no others" {
+  corpus = Corpus(reports(["dam broke"]))
+  expect texts(corpus.summarize(9, [tokenize("broke dam broke dam")])) == []
+  expect chosen(corpus.summarize(9, [tokenize("dam dam broke")])) == [at(0, 0)]
 }
 
 test "a passage that was read is shown and paid for again if a choice depends on it" {

@@ -50,6 +50,21 @@ test "a copy doesn't come in as context" {
   expect corpus.summarize(9, withheld: corpus.with_copies(at(0, 0))) == empty()
 }
 
+test "the copies of two passages are withheld by joining their lists" {
+  corpus = Corpus(reports([
+    "dam broke",
+    "the dam broke today",
+    "school shut",
+    "school shut early",
+    "road closed",
+  ]))
+
+  withheld = corpus.with_copies(at(0, 0)) + corpus.with_copies(at(2, 0))
+  extract = corpus.summarize(9, withheld: withheld)
+  expect extract.excerpts.map(excerpt => excerpt.passage.text) == ["road closed"]
+  expect standing(extract) == [(at(4, 0), 0)]
+}
+
 // The rest are the README's limits.
 
 test "passages with the same text are copies whatever their tokens, even if the text is empty" {

@@ -230,3 +230,10 @@ test "a bare heading beats its sentence, unless it has no tokens or is joined to
   joined = Corpus([[line("patents you may use ours")]])
   expect standing(joined.summarize(2, question: question)) == [(at(0, 0), 0)]
 }
+
+test "a much-repeated story beats the exact answer, unless the least relevance is raised" {
+  answer = "dam inspectors warned cracks"
+  corpus = Corpus(reports(List.filled(49, "dam broke monday")) + reports([answer]))
+  expect standing(corpus.summarize(1, question: ask(answer))) == [(at(0, 0), 48)]
+  expect standing(corpus.summarize(1, question: ask(answer, 0.1))) == [(at(49, 0), 0)]
+}

@@ -1,5 +1,8 @@
+import sim
+import tasks
 import ../lexrank { BadDependency, Corpus, Options }
 import ./model
+import ./one_liners { reports }
 import ./samples { Sketches, at, document, documents_of, passage, places_in }
 
 test "the passage that the others resemble is the most central, across documents" {
@@ -24,6 +27,22 @@ test "has knows which places exist" {
   corpus = Corpus([document(["a", "b"]), []])
   expect corpus.has(at(0, 1))
   expect not corpus.has(each(at(0, 2), at(1, 0), at(2, 0)))
+}
+
+test "rank, near_duplicates and with_copies each panic for a place that doesn't exist" {
+  corpus = Corpus(reports(["dam broke", "school shut"]))
+  place = each(at(0, 1), at(2, 0))
+  sim.allow_panics(3)
+  expect tasks.isolated(() => corpus.rank(place)) fails tasks.StopReport { reason: :panic, .. }
+  expect tasks.isolated(() => corpus.near_duplicates(place)) fails tasks.StopReport {
+    reason: :panic,
+    ..,
+  }
+
+  expect tasks.isolated(() => corpus.with_copies(place)) fails tasks.StopReport {
+    reason: :panic,
+    ..,
+  }
 }
 
 test "a dependency on the passage itself, a later one or a missing one is refused" {

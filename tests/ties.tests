@@ -1,7 +1,7 @@
 // A tie goes to the first passage in source order.
-import ../lexrank { Choice, Corpus, Extract, Options, Place, Question, Weight, Weights }
+import ../lexrank { Choice, Corpus, Extract, Options, Passage, Place, Question, Weight, Weights }
 import ./one_liners { ask, equally_weighed, line, openings, reports, standing }
-import ./samples { at }
+import ./samples { at, document, passage }
 
 fn chosen(extract: Extract) -> List<Place> { extract.choices.map(choice => choice.place) }
 
@@ -25,6 +25,21 @@ test "of five interchangeable reports, the first is chosen" {
   ]))
 
   expect standing(corpus.summarize(3)) == [(at(0, 0), 4), (at(7, 0), 3), (at(5, 0), 1)]
+}
+
+test "a copy with long context wins a tie and uses up the budget, if it fits" {
+  newsletter = [
+    Passage { ..line("our weekly newsletter begins here"), length: 8 },
+    passage("dam broke", [0]),
+  ]
+
+  others = ["dam broke", "school shut", "school shut"].map(text => document([text]))
+  corpus = Corpus([newsletter] + others)
+  expect corpus.summarize(10).excerpts.map(excerpt => excerpt.place) == [at(0, 0), at(0, 1)]
+
+  tighter = corpus.summarize(9)
+  expect standing(tighter) == [(at(1, 0), 1), (at(2, 0), 1)]
+  expect tighter.length == 4
 }
 
 // The groups share one token, so each adds up the same parts in another order. Each request treats

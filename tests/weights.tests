@@ -51,6 +51,14 @@ test "with equal weights, a sentence that was read with one word more gives way 
   expect standing(Corpus(reports, equal_weights()).summarize(1, already_read)) == [(at(0, 1), 9)]
 }
 
+test "even with equal weights, a short sentence that was read with one word more can come back" {
+  opening = "elm valley dam broke monday"
+  reports = List.filled(4, report([opening, "school shut until friday"]))
+    + List.filled(46, report([opening]))
+  already_read = [tokenize("elm valley dam broke monday reuters")]
+  expect standing(Corpus(reports, equal_weights()).summarize(1, already_read)) == [(at(0, 0), 49)]
+}
+
 test "a passage whose tokens all weigh 0 is never chosen, but comes in whole as context" {
   stop_words = Passage { tokens: ["the", "of"], length: 1 }
   story = Passage { tokens: ["dam", "broke"], length: 1, depends_on: [0] }
