@@ -1,4 +1,4 @@
-import ../tests/samples { at, passage }
+import ../tests/inputs { at, passage }
 
 fn story() -> List<Document> {
   [

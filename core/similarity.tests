@@ -1,5 +1,6 @@
+import ../tests/generated { Hefts, Sentence, Sentences, tokens_of, tokens_of_each, weights_of }
+import ../tests/inputs { tokenize }
 import ../tests/model
-import ../tests/samples { Hefts, Sentence, Sentences, tokenize, weights_of }
 
 fn links_of(query: Str, sentences: [Str], threshold: F32 = 0.0) -> List<Link> {
   passages = sentences.map(sentence => tokenize(sentence))
@@ -34,8 +35,8 @@ test "an unknown token makes a query less similar" {
 }
 
 test "links agree with the plain formula" (indexed: Sentences, asked: Sentences) {
-  passages = samples.tokens_of_each(indexed)
-  queries = passages + samples.tokens_of_each(asked)
+  passages = tokens_of_each(indexed)
+  queries = passages + tokens_of_each(asked)
   index = Index.new(passages.map(tokens => tokens[..]))
   for query in queries {
     links = index.links(query, 0.3)
@@ -55,7 +56,7 @@ test "a very long passage is exactly as like itself as a short one is" {
 }
 
 test "a passage with tokens is fully like itself" (sentences: Sentences) {
-  passages = samples.tokens_of_each(sentences)
+  passages = tokens_of_each(sentences)
   index = Index.new(passages.map(tokens => tokens[..]))
   for number, tokens in passages {
     expect index.links(tokens, 1.0).any(link => link.to == number) == not tokens.is_empty()
@@ -82,10 +83,10 @@ test "with weights, no other passage changes how alike two are" (
   others: Sentences,
   hefts: Hefts,
 ) {
-  (first, second, weights) = (samples.tokens_of(a), samples.tokens_of(b), weights_of(hefts))
+  (first, second, weights) = (tokens_of(a), tokens_of(b), weights_of(hefts))
   alone = likeness_to_last(first, [second], weights)
-  expect likeness_to_last(first, samples.tokens_of_each(others) + [second], weights) == alone
-  expect likeness_to_last(second, samples.tokens_of_each(others) + [first], weights) == alone
+  expect likeness_to_last(first, tokens_of_each(others) + [second], weights) == alone
+  expect likeness_to_last(second, tokens_of_each(others) + [first], weights) == alone
   expect F64(alone) == model.linked_similarity(first, second, [], 0.0, weights)
 }
 
@@ -93,7 +94,7 @@ test "with weights, a passage is fully like itself unless all its tokens weigh 0
   sentence: Sentence,
   hefts: Hefts,
 ) {
-  (tokens, weights) = (samples.tokens_of(sentence), weights_of(hefts))
+  (tokens, weights) = (tokens_of(sentence), weights_of(hefts))
   expected: F32 = if tokens.any(token => weights.of(token) > 0.0) { 1.0 } else { 0.0 }
   expect likeness_to_last(tokens, [tokens], weights) == expected
 }

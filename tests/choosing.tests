@@ -1,11 +1,7 @@
 import random
-import ../lexrank { Corpus, Document, Extract, Options, Passage, Place }
-import ./one_liners { line, reports, standing }
-import ./samples { at, document, passage, tokenize }
-
-fn texts(extract: Extract) -> List<Text> { extract.excerpts.map(excerpt => excerpt.passage.text) }
-
-fn chosen(extract: Extract) -> List<Place> { extract.choices.map(choice => choice.place) }
+import ../lexrank { Corpus, Document, Options, Passage }
+import ./answers { chosen, empty, standing, texts }
+import ./inputs { at, document, line, passage, reports, tokenize }
 
 // Reports of which five tell of a dam, three of a school and two of cats.
 fn news() -> List<Document> {
@@ -81,11 +77,10 @@ test "what a choice's context says isn't said again" {
 }
 
 test "with no passages, no tokens or no budget, the extract is empty" {
-  empty = Extract { excerpts: [], choices: [], length: 0 }
-  expect Corpus([]).summarize(10) == empty
-  expect Corpus([[], []]).summarize(10) == empty
-  expect Corpus([document(["", ""])]).summarize(10) == empty
-  expect Corpus(news()).summarize(each(0, 2)) == empty
+  expect Corpus([]).summarize(10) == empty()
+  expect Corpus([[], []]).summarize(10) == empty()
+  expect Corpus([document(["", ""])]).summarize(10) == empty()
+  expect Corpus(news()).summarize(each(0, 2)) == empty()
 }
 
 test "a passage of length 0 fits in a budget of 0" {

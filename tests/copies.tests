@@ -1,7 +1,7 @@
 // The README's way to withhold a passage's copies.
 import ../lexrank { Corpus, Document, Options, Passage, Weights }
-import ./one_liners { empty, line, openings, reports, standing }
-import ./samples { at, places_in }
+import ./answers { chosen, empty, standing, texts }
+import ./inputs { at, line, openings, places_in, reports }
 
 const wire = "the elm valley dam broke on monday after heavy rain"
 
@@ -16,7 +16,7 @@ test "a sentence isn't reprinted from the many reports that add a byline to it" 
 
   retold = Corpus(carriers + reports(["the dam gave way"]))
   expect retold.with_copies(at(0, 0)) == withheld
-  expect retold.summarize(1, withheld: withheld).choices.map(choice => choice.place) == [at(50, 0)]
+  expect chosen(retold.summarize(1, withheld: withheld)) == [at(50, 0)]
 }
 
 test "a longer passage that quotes a sentence is a copy, and a rewording isn't" {
@@ -61,7 +61,7 @@ test "the copies of two passages are withheld by joining their lists" {
 
   withheld = corpus.with_copies(at(0, 0)) + corpus.with_copies(at(2, 0))
   extract = corpus.summarize(9, withheld: withheld)
-  expect extract.excerpts.map(excerpt => excerpt.passage.text) == ["road closed"]
+  expect texts(extract) == ["road closed"]
   expect standing(extract) == [(at(4, 0), 0)]
 }
 

@@ -1,15 +1,12 @@
 import sim
 import tasks
-import ../lexrank {
-  Choice, Corpus, Document, Extract, Options, Passage, Place, Question, Relevance, Weights,
+import ../lexrank { Choice, Corpus, Document, Options, Passage, Question, Weights }
+import ./answers { empty, listed, standing }
+import ./generated { Hefts, Sentence, Sketches, documents_of, tokens_of, weights_of }
+import ./inputs {
+  ask, at, dams_and_schools, equally_weighed, line, places_in, reports, tokenize, weighing,
 }
 import ./model
-import ./one_liners {
-  ask, dams_and_schools, empty, equally_weighed, line, listed, reports, standing,
-}
-import ./samples {
-  Hefts, Sentence, Sketches, at, documents_of, places_in, tokenize, tokens_of, weights_of,
-}
 
 fn closures() -> List<Document> {
   reports(["road shut"]) + List.filled(3, [line("bridge shut until friday")])
@@ -66,11 +63,10 @@ test "with no weights given, a question is weighed by rarity" {
 }
 
 test "nothing is relevant to no tokens, to an unknown token or to one that weighs 0" {
-  weights = Weights { tokens: Map.of_pairs([("school", 0.0)]) }
   (corpus, question) = match each(0..3) {
     0 => (equally_weighed(dams_and_schools()), ask(""))
     1 => (equally_weighed(dams_and_schools()), ask("volcano"))
-    else => (Corpus(dams_and_schools(), Options { weights }), ask("school"))
+    else => (Corpus(dams_and_schools(), weighing([("school", 0.0)])), ask("school"))
   }
 
   expect corpus.relevant_to(question) == []
@@ -213,8 +209,8 @@ test "a stop word in the question makes everything relevant, unless it weighs 0"
   documents = reports(["the dam broke", "the school shut", "the fair opened"])
   expect Corpus(documents).relevant_to(ask("the school")).size == 3
 
-  weights = Weights { tokens: Map.of_pairs([("the", 0.0)]) }
-  expect listed(Corpus(documents, Options { weights }), ask("the school")) == [(at(1, 0), "0.7071")]
+  ignoring = Corpus(documents, weighing([("the", 0.0)]))
+  expect listed(ignoring, ask("the school")) == [(at(1, 0), "0.7071")]
 }
 
 test "a bare heading beats its sentence, unless it has no tokens or is joined to it" {

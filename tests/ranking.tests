@@ -1,9 +1,9 @@
 import sim
 import tasks
 import ../lexrank { BadDependency, Corpus, Options }
+import ./generated { Sketches, documents_of }
+import ./inputs { at, document, passage, places_in, reports }
 import ./model
-import ./one_liners { reports }
-import ./samples { Sketches, at, document, documents_of, passage, places_in }
 
 test "the passage that the others resemble is the most central, across documents" {
   corpus = Corpus([document(["dam broke"]), [], document(["dam flooded town", "town evacuated"])])

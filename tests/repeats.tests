@@ -1,14 +1,12 @@
 // The README's limits on what counts as a repeat, each with its remedy and what that costs.
-import ../lexrank { Choice, Corpus, Document, Extract, Options, Passage }
-import ./one_liners { ask, empty, line, openings, reports, standing }
-import ./samples { at, tokenize }
+import ../lexrank { Choice, Corpus, Document, Options, Passage }
+import ./answers { empty, included, standing, texts }
+import ./inputs { ask, at, line, openings, reports, tokenize }
 
 // Passages are only too similar if they're nearly the same.
 fn lenient(take documents: List<Document>) -> Corpus {
   Corpus(documents, Options { too_similar: 0.95 })
 }
-
-fn texts(extract: Extract) -> List<Text> { extract.excerpts.map(excerpt => excerpt.passage.text) }
 
 const safe = "the water is safe to drink"
 const not_safe = "the water is not safe to drink"
@@ -99,7 +97,7 @@ fn admissions(smith: Str, jones: Str) -> List<Document> {
 
 test "the same words about two people are a repeat, unless they're named and the limit is raised" {
   extract = Corpus(admissions("he", "he")).summarize(9)
-  expect extract.excerpts.map(excerpt => excerpt.place) == [at(0, 0), at(0, 1), at(1, 0)]
+  expect included(extract) == [at(0, 0), at(0, 1), at(1, 0)]
   expect extract.choices.first_where(choice => choice.place == at(0, 1))?.stands_for == [at(1, 1)]
 
   named = admissions("smith", "jones")

@@ -1,11 +1,11 @@
 // Replays each extract, a choice at a time, against a plain statement of the rules in NOTES.md.
 import random
 import ../lexrank { Corpus, Document, Extract, Options, Passage, Place, Question, Weights }
-import ./model
-import ./samples {
-  Heft, Hefts, Sentence, Sentences, Sketches, at, documents_of, places_in, tokens_of,
-  tokens_of_each, weights_of,
+import ./generated {
+  Heft, Hefts, Sentence, Sentences, Sketches, documents_of, tokens_of, tokens_of_each, weights_of,
 }
+import ./inputs { at, places_in }
+import ./model
 
 // The options, as the model's F64s.
 data Limits { linked: F64, too_similar: F64 }

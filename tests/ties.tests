@@ -1,12 +1,9 @@
 // A tie goes to the first passage in source order.
-import ../lexrank { Choice, Corpus, Extract, Options, Passage, Place, Question, Weight, Weights }
-import ./one_liners { ask, equally_weighed, line, openings, reports, standing }
-import ./samples { at, document, passage }
-
-fn chosen(extract: Extract) -> List<Place> { extract.choices.map(choice => choice.place) }
-
-// Some different tokens, which no other group has.
-fn words(group: Int, count: Size) -> List<Text> { List.filled_by(count, n => "{group}.{n}") }
+import ../lexrank { Choice, Corpus, Options, Passage, Question, Weight, Weights }
+import ./answers { chosen, included, standing }
+import ./inputs {
+  ask, at, document, equally_weighed, line, openings, passage, reports, tokenize, weighing, words,
+}
 
 test "of four reports that mirror each other, the first is chosen" {
   (dam, school) = ("the dam broke early on monday", "the school will stay shut today")
@@ -35,7 +32,7 @@ test "a copy with long context wins a tie and uses up the budget, if it fits" {
 
   others = ["dam broke", "school shut", "school shut"].map(text => document([text]))
   corpus = Corpus([newsletter] + others)
-  expect corpus.summarize(10).excerpts.map(excerpt => excerpt.place) == [at(0, 0), at(0, 1)]
+  expect included(corpus.summarize(10)) == [at(0, 0), at(0, 1)]
 
   tighter = corpus.summarize(9)
   expect standing(tighter) == [(at(1, 0), 1), (at(2, 0), 1)]
@@ -49,7 +46,7 @@ test "groups of copies that mirror each other are chosen in source order, whatev
   is_interleaved = each(true, false)
   documents = List.filled_by(groups * copies, number => {
     group = if is_interleaved { number % groups } else { number / copies }
-    [line("the " + words(group, size).join(" "))].list()
+    [line("the " + words("{group}", size))].list()
   })
 
   // Each group's first copy, and its second.
@@ -58,7 +55,7 @@ test "groups of copies that mirror each other are chosen in source order, whatev
   seconds = firsts.map(first => at(first.document + next, 0))
 
   question = Question { tokens: List.filled_by(groups, group => "{group}.0") }
-  already_read = List.filled_by(groups, group => words(group, size + 1) + ["the"])
+  already_read = List.filled_by(groups, group => tokenize(words("{group}", size + 1) + "the"))
   for corpus in [Corpus(documents), equally_weighed(documents)] {
     expect chosen(corpus.summarize(groups)) == firsts
     expect chosen(corpus.summarize(groups, question: question)) == firsts
@@ -71,8 +68,8 @@ test "groups of copies that mirror each other are chosen in source order, whatev
 // though their matches are rounded differently.
 test "groups that tie without mirroring each other are chosen in source order" {
   (first, second) = (each(2..=8), each(2..=8))
-  documents = List.filled(first, [line("q " + words(0, first * first - 1).join(" "))].list())
-    + List.filled(second, [line("q " + words(1, second * second - 1).join(" "))].list())
+  documents = List.filled(first, [line("q " + words("a", first * first - 1))].list())
+    + List.filled(second, [line("q " + words("b", second * second - 1))].list())
   corpus = Corpus(documents, Options { linked: 0.3, weights: Weights {} })
   expect chosen(corpus.summarize(2, question: ask("q"))) == openings([0, first])
 }
@@ -90,10 +87,10 @@ test "no choice scores one part in a million less than a passage that's left" (
     weights.push(weight)
   }
 
-  tokens = words(0, weights.size)
-  given = Map.of_pairs(List.filled_by(weights.size, number => (tokens[number], weights[number])))
+  tokens = tokenize(words("a", weights.size))
+  given = List.filled_by(weights.size, number => (tokens[number], weights[number]))
   documents = tokens.map(token => [line(token)].list())
-  corpus = Corpus(documents, Options { weights: Weights { tokens: given } })
+  corpus = Corpus(documents, weighing(given))
   order = chosen(corpus.summarize(weights.size, question: Question { tokens }))
   expect order.size == weights.size
   for turn, place in order {

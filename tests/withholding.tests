@@ -1,10 +1,10 @@
 import sim
 import tasks
-import ../lexrank { Choice, Corpus, Passage }
-import ./one_liners {
-  ask, dams_and_schools, empty, equally_weighed, line, listed, openings, reports, standing,
+import ../lexrank { Choice, Passage }
+import ./answers { chosen, empty, included, listed, standing }
+import ./inputs {
+  ask, at, dams_and_schools, equally_weighed, line, openings, places_in, reports, tokenize,
 }
-import ./samples { at, places_in, tokenize }
 
 test "a copy is chosen in place of a withheld passage and stands for it, which leaves no trace" {
   corpus = equally_weighed(dams_and_schools())
@@ -32,10 +32,10 @@ test "withheld passages still count toward their story, which is told in other w
 
 test "the rest of a report can be chosen, and a withheld passage takes none of the budget" {
   corpus = equally_weighed([[line("dam broke"), line("school shut"), line("road closed")]])
-  expect corpus.summarize(2).excerpts.map(excerpt => excerpt.place) == [at(0, 0), at(0, 1)]
+  expect included(corpus.summarize(2)) == [at(0, 0), at(0, 1)]
 
   extract = corpus.summarize(2, withheld: [at(0, 1)])
-  expect extract.excerpts.map(excerpt => excerpt.place) == [at(0, 0), at(0, 2)]
+  expect included(extract) == [at(0, 0), at(0, 2)]
   expect standing(extract) == [(at(0, 0), 0), (at(0, 2), 0)]
 }
 
@@ -50,7 +50,7 @@ test "withheld passages stay relevant to a question, and are stood for" {
 test "what was read is still discounted" {
   corpus = equally_weighed(dams_and_schools())
   already_read = [tokenize("school shut")]
-  expect corpus.summarize(10, already_read).choices.map(choice => choice.place) == openings([0, 7])
+  expect chosen(corpus.summarize(10, already_read)) == openings([0, 7])
   expect standing(corpus.summarize(10, already_read, withheld: [at(7, 0)])) == [(at(0, 0), 4)]
 }
 
@@ -74,7 +74,7 @@ test "a place that doesn't exist is refused, whatever the budget" {
 test "nothing is chosen that depends on a withheld passage, directly or not" {
   chain = [line("rain fell"), line("dam broke", [0]), line("it flooded", [1]), line("so", [0, 2])]
   corpus = equally_weighed([chain + [line("fair canceled", [0])], [line("a"), line("b", [0])]])
-  expect corpus.summarize(10, withheld: [at(0, 1)]).excerpts.map(excerpt => excerpt.place)
+  expect included(corpus.summarize(10, withheld: [at(0, 1)]))
     == [at(0, 0), at(0, 4), at(1, 0), at(1, 1)]
 }
 

@@ -1,7 +1,5 @@
-// Helpers that make passages for tests.
-import ../lexrank { Document, Passage, Place, Weight, Weights }
-
-pub fn tokenize(sentence: Str) -> List<Text> { sentence.words().map(word => "{word}") }
+// Types that tests generate, and how they become tokens, weights and documents.
+import ../lexrank { Document, Passage, Weight, Weights }
 
 // There are few words, so that generated sentences often overlap.
 pub type Word = dam | flood | town | rain | road | bridge | school | mayor
@@ -33,16 +31,6 @@ pub fn weights_of(hefts: Hefts) -> Weights {
   }
 }
 
-// A passage whose length is its count of words.
-pub fn passage(text: Str, take depends_on: List<Size> = []) -> Passage {
-  tokens = tokenize(text)
-  Passage { text, length: tokens.size, tokens, depends_on }
-}
-
-pub fn document(texts: [Str]) -> Document { texts.map(text => passage(text)) }
-
-pub fn at(document: Size, passage: Size) -> Place { Place { document, passage } }
-
 // A passage to be generated. Each of `reaches` is how far back one of its dependencies is.
 pub data Sketch { sentence: Sentence, length: Length, reaches: Reaches }
 pub type Length = Int where 0 <= it <= 6
@@ -63,13 +51,4 @@ pub fn documents_of(sketches: Sketches) -> List<Document> {
       }
     })
   })
-}
-
-pub fn places_in(documents: [Document]) -> List<Place> {
-  var places = List<Place>()
-  for document, passages in documents {
-    for position, _ in passages { places.push(at(document, position)) }
-  }
-
-  places
 }
