@@ -10,6 +10,17 @@ import ./model
 // The options, as the model's F64s.
 data Limits { linked: F64, too_similar: F64 }
 
+// All that goes into a corpus and one summary of it.
+data Case {
+  documents: List<Document>,
+  already_read: List<List<Text>>,
+  budget: Size,
+  limits: Limits = Limits { linked: 0.1, too_similar: 0.5 },
+  weights: Weights? = none,
+  question: Question? = none,
+  withheld: List<Place> = [],
+}
+
 // Everything that the rules speak of, with passages numbered in source order.
 type World {
   places: List<Place>,
@@ -23,35 +34,27 @@ type World {
   withheld: List<Place>,
 }
 
-fn World.new(
-  documents: [Document],
-  budget: Size,
-  already_read: [List<Text>],
-  limits: Limits,
-  weights: Weights?,
-  question: Question?,
-  withheld: [Place],
-) -> World {
-  passages = documents.flat_map(document => document)
+fn World.new(case: Case) -> World {
+  passages = case.documents.flat_map(document => document)
   corpus = passages.map(passage => passage.tokens)
-  linked = min(limits.linked, limits.too_similar)
+  linked = min(case.limits.linked, case.limits.too_similar)
   World {
-    places: places_in(documents),
+    places: places_in(case.documents),
     passages,
-    budget,
-    too_similar: limits.too_similar,
-    ranks: model.ranks(corpus, linked, weights),
-    relevances: match question {
-      some(asked) => model.relevances(documents, asked, weights)
+    budget: case.budget,
+    too_similar: case.limits.too_similar,
+    ranks: model.ranks(corpus, linked, case.weights),
+    relevances: match case.question {
+      some(asked) => model.relevances(case.documents, asked, case.weights)
       none => List.filled(corpus.size, 1.0)
     },
     similarities: corpus.map(
-      a => corpus.map(b => model.linked_similarity(a, b, corpus, linked, weights))
+      a => corpus.map(b => model.linked_similarity(a, b, corpus, linked, case.weights))
     ),
-    read_similarities: already_read.map(a => {
-      corpus.map(b => model.linked_similarity(a, b, corpus, linked, weights))
+    read_similarities: case.already_read.map(a => {
+      corpus.map(b => model.linked_similarity(a, b, corpus, linked, case.weights))
     }),
-    withheld,
+    withheld: case.withheld,
   }
 }
 
@@ -168,100 +171,87 @@ fn World.check_extract(self, extract: Extract) {
   }
 }
 
-fn check_rules(
-  documents: [Document],
-  budget: Size,
-  already_read: [List<Text>],
-  limits: Limits,
-  weights: Weights? = none,
-  question: Question? = none,
-  withheld: [Place] = [],
-) {
-  options = Options { linked: F32(limits.linked), too_similar: F32(limits.too_similar), weights }
-  corpus = Corpus(documents, options)
-  world = World(documents, budget, already_read, limits, weights, question, withheld)
-  world.check_extract(corpus.summarize(budget, already_read, question, withheld))
+fn check_rules(case: Case) {
+  options = Options {
+    linked: F32(case.limits.linked),
+    too_similar: F32(case.limits.too_similar),
+    weights: case.weights,
+  }
+
+  corpus = Corpus(case.documents, options)
+  world = World(case)
+  world.check_extract(
+    corpus.summarize(case.budget, case.already_read, case.question, case.withheld)
+  )
   world.check_corpus(corpus)
 }
 
 type Budget = Int where 0 <= it <= 40
-
-test "small extracts keep the rules" (sketches: Sketches, budget: Budget, seen: Sentences) {
-  already_read = tokens_of_each(seen).first_items(each(0, 2))
-  limits = Limits { linked: 0.1, too_similar: each(0.05, 0.5, 1.0) }
-  check_rules(documents_of(sketches), budget, already_read, limits)
-}
-
 type Tenths = Int where 0 <= it <= 10
 
-test "small extracts keep the rules, whatever the options" (
+// A small case to be generated.
+data Small {
   sketches: Sketches,
   budget: Budget,
   seen: Sentences,
   linked: Tenths,
   too_similar: Tenths,
-) {
-  already_read = tokens_of_each(seen).first_items(each(0, 2))
-  limits = Limits { linked: F64(linked) / 10.0, too_similar: F64(too_similar) / 10.0 }
-  check_rules(documents_of(sketches), budget, already_read, limits)
 }
 
-test "small extracts keep the rules, whatever the weights" (
-  sketches: Sketches,
-  budget: Budget,
-  seen: Sentences,
-  linked: Tenths,
-  too_similar: Tenths,
-  hefts: Hefts,
-) {
-  already_read = tokens_of_each(seen).first_items(each(0, 2))
-  limits = Limits { linked: F64(linked) / 10.0, too_similar: F64(too_similar) / 10.0 }
-  check_rules(documents_of(sketches), budget, already_read, limits, weights_of(hefts))
+// Each is tried with nothing read, and with up to two sentences.
+fn Small.case(self) -> Case {
+  Case {
+    documents: documents_of(@sketches),
+    already_read: tokens_of_each(@seen).first_items(each(0, 2)),
+    budget: @budget,
+    limits: Limits { linked: F64(@linked) / 10.0, too_similar: F64(@too_similar) / 10.0 },
+  }
+}
+
+test "small extracts keep the rules" (small: Small) {
+  limits = Limits { linked: 0.1, too_similar: each(0.05, 0.5, 1.0) }
+  check_rules(Case { ..small.case(), limits })
+}
+
+test "small extracts keep the rules, whatever the options" (small: Small) {
+  check_rules(small.case())
+}
+
+test "small extracts keep the rules, whatever the weights" (small: Small, hefts: Hefts) {
+  check_rules(Case { ..small.case(), weights: weights_of(hefts) })
 }
 
 test "small extracts keep the rules, whatever the question" (
-  sketches: Sketches,
-  budget: Budget,
-  seen: Sentences,
-  linked: Tenths,
-  too_similar: Tenths,
+  small: Small,
   hefts: Hefts,
   asked: Sentence,
   least: Tenths,
 ) {
-  already_read = tokens_of_each(seen).first_items(each(0, 2))
-  limits = Limits { linked: F64(linked) / 10.0, too_similar: F64(too_similar) / 10.0 }
   weights: Weights? = if each(true, false) { weights_of(hefts) } else { none }
   question = Question { tokens: tokens_of(asked), least_relevance: each(0.0, F32(least) / 10.0) }
-  check_rules(documents_of(sketches), budget, already_read, limits, weights, question)
+  check_rules(Case { ..small.case(), weights, question })
 }
 
 // Each is a passage's number, once it's been wrapped around. They can repeat, and have no order.
 type Picks = List<u8> where it.size <= 6
 
 test "small extracts keep the rules, whatever is withheld" (
-  sketches: Sketches,
-  budget: Budget,
-  seen: Sentences,
-  linked: Tenths,
-  too_similar: Tenths,
+  small: Small,
   hefts: Hefts?,
   asked: Sentence?,
   picks: Picks,
 ) {
-  documents = documents_of(sketches)
-  places = places_in(documents)
+  case = small.case()
+  places = places_in(case.documents)
   withheld: List<Place> = if places.is_empty() {
     []
   } else {
     picks.map(pick => places[Int(pick) % places.size])
   }
 
-  already_read = tokens_of_each(seen).first_items(each(0, 2))
-  limits = Limits { linked: F64(linked) / 10.0, too_similar: F64(too_similar) / 10.0 }
   weights = hefts.map(given => weights_of(given))
   question = asked.map(sentence => Question { tokens: tokens_of(sentence) })
-  check_rules(documents, budget, already_read, limits, weights, question, withheld)
+  check_rules(Case { ..case, weights, question, withheld })
 }
 
 // Low-numbered words are the commoner ones.
@@ -281,37 +271,40 @@ fn random_documents(edit rng: random.Rng) -> List<Document> {
   }))
 }
 
+// Four documents of ten passages. Up to two sentences were read, unless `read_count` is given.
+fn fuller_case(edit rng: random.Rng, budget: Size, read_count: Size? = none) -> Case {
+  documents = random_documents(edit rng)
+  already_read = List.filled_by(read_count else rng.below(3), _ => random_tokens(edit rng))
+  Case { documents, already_read, budget }
+}
+
 test "extracts of fuller documents keep the rules" {
   var rng = random.new(each(1, 2, 3, 4, 5, 6))
-  documents = random_documents(edit rng)
-  already_read = List.filled_by(rng.below(3), _ => random_tokens(edit rng))
+  case = fuller_case(edit rng, budget: each(30, 1000))
   limits = Limits { linked: each(0.0, 0.1, 0.3, 0.8), too_similar: 0.5 }
-  check_rules(documents, each(30, 1000), already_read, limits)
+  check_rules(Case { ..case, limits })
 }
 
 test "extracts of fuller documents keep the rules, with weights from all over the range" {
   var rng = random.new(each(1, 2, 3))
-  documents = random_documents(edit rng)
-  already_read = List.filled_by(3, _ => random_tokens(edit rng))
+  case = fuller_case(edit rng, budget: 100, read_count: 3)
   listed = List.filled_by(20, number => ("w{number}", Heft.all[rng.below(Heft.all.size)].weight))
   weights = Weights { tokens: Map.of_pairs(listed), others: each(0.0, 1.0) }
   limits = Limits { linked: each(0.0, 0.1), too_similar: each(0.5, 1.0) }
-  check_rules(documents, 100, already_read, limits, weights)
+  check_rules(Case { ..case, limits, weights })
 }
 
 test "extracts of fuller documents keep the rules, with a question" {
   var rng = random.new(each(1, 2, 3, 4, 5, 6))
-  documents = random_documents(edit rng)
-  already_read = List.filled_by(rng.below(3), _ => random_tokens(edit rng))
+  case = fuller_case(edit rng, budget: each(20, 1000))
   question = Question { tokens: random_tokens(edit rng), least_relevance: each(0.0, 0.15) }
   limits = Limits { linked: each(0.0, 0.3), too_similar: 0.5 }
-  check_rules(documents, each(20, 1000), already_read, limits, question: question)
+  check_rules(Case { ..case, limits, question })
 }
 
 test "extracts of fuller documents keep the rules, with few passages withheld or many" {
   var rng = random.new(each(1, 2, 3, 4, 5, 6))
-  documents = random_documents(edit rng)
-  already_read = List.filled_by(rng.below(3), _ => random_tokens(edit rng))
+  case = fuller_case(edit rng, budget: each(20, 1000))
   question: Question? = if each(true, false) {
     Question { tokens: random_tokens(edit rng) }
   } else {
@@ -319,8 +312,7 @@ test "extracts of fuller documents keep the rules, with few passages withheld or
   }
 
   withheld = List.filled_by(each(4, 30), _ => at(rng.below(4), rng.below(10)))
-  limits = Limits { linked: 0.1, too_similar: 0.5 }
-  check_rules(documents, each(20, 1000), already_read, limits, none, question, withheld)
+  check_rules(Case { ..case, question, withheld })
 }
 
 test "extracts of long, repetitive or barely linked passages keep the rules" {
@@ -332,5 +324,6 @@ test "extracts of long, repetitive or barely linked passages keep the rules" {
   faint = [0, 39].map(first => List.filled_by(40, offset => "rare{first + offset}"))
   passages = (long + faint).map(tokens => Passage { tokens, length: 1 })
   limits = Limits { linked: each(0.0, 0.1), too_similar: 0.9 }
-  check_rules([passages], each(2, 7), [random_tokens(edit rng)], limits)
+  already_read: List<List<Text>> = [random_tokens(edit rng)]
+  check_rules(Case { documents: [passages], already_read, budget: each(2, 7), limits })
 }
