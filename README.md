@@ -267,7 +267,7 @@ A relevance is exactly the greater of the passage's match and half the best matc
 - The limits under "Where it hides news", and their remedies (tests/repeats.tests).
 - That a call returns, and how long it takes.
 
-Generated documents, options, weights, questions and withheld places are checked against a slow, plain model (tests/), for the similarities, ranks, near-duplicates and relevances, and for each turn of an extract. test/many_reports.stet runs fifty reports of 200 passages each, with questions and without, with all but one report withheld and with a passage's copies withheld. It also runs reports of 400 with `linked` at 0.3, and 10,000 passages that tie. test/dependencies.stet times passages that list everything they depend on, a question down a long chain and withholding parts of one, and test/imported.sh runs the examples above in a program of its own.
+Generated documents, options, weights, questions and withheld places are checked against a slow, plain model (tests/), for the similarities, ranks, near-duplicates and relevances, and for each turn of an extract. test/many_reports.stet runs fifty reports of 200 passages each, with questions and without, with all but one report withheld and with a passage's copies withheld. It also runs reports of 400 with `linked` at 0.3, and test/ties.stet runs 10,000 passages that tie. test/dependencies.stet times passages that list everything they depend on, a question down a long chain and withholding parts of one, and test/imported.sh runs the examples above in a program of its own.
 
 ## What's checked at run time
 Each link's similarity, each match and each rank is checked to lie between 0 and 1, which the proofs rely on. Indexes and sums are checked where they aren't proved. A threshold or least relevance outside 0 to 1, a weight outside its range, a length or budget that's negative or above 2^56, or a place that doesn't exist is the caller's mistake, and panics.

@@ -1,9 +1,11 @@
 // Checks that a summary stays quick when each passage lists everything that it depends on, whatever
 // the lists' order and whatever the reason that most passages are refused. It also has to stay
 // quick when a question is about the far end of a long chain, or when any part of one is withheld.
+// And it prints the time for a chain whose best passages don't fit.
 import lexrank { Corpus, Document, Passage, Place, Question }
 import random
 import tasks
+import ./support/timing { check, timed_summary }
 
 const total = 3_000
 
@@ -53,17 +55,40 @@ fn is_quick(order: Order, refusal: Refusal) -> Bool {
 
 const chain_size = 50_000
 
-fn chain() -> Document {
-  List.filled_by(chain_size, position => {
+// Each passage depends on the one before.
+fn chain(size: Size, tokens_at: fn(Int) -> List<Text>) -> Document {
+  List.filled_by(size, position => {
     depends_on: List<Size> = if position == 0 { [] } else { [position - 1] }
-    Passage { tokens: ["a{position}"], length: 1, depends_on }
+    Passage { tokens: tokens_at(position), length: 1, depends_on }
   })
+}
+
+// No two passages share a token.
+fn unlinked_chain() -> Corpus { Corpus([chain(chain_size, position => ["a{position}"])]) }
+
+// The second half are the most attractive. They don't fit, which takes a long walk to find out,
+// unless they're also too similar to their neighbors.
+fn check_half_a_chain(is_repetitive: Bool) {
+  size = 10_000
+  passages = chain(size, position => {
+    var tokens: List<Text> = ["a{position}"]
+    if position >= size / 2 {
+      tokens.push("a{position + 1}")
+      if not is_repetitive { tokens.push("b{position}") }
+    }
+
+    tokens
+  })
+
+  title = if is_repetitive { "one repetitive chain" } else { "one long chain" }
+  extract = timed_summary(title, [passages], size / 2)
+  check(extract.excerpts.size == size / 2, "the first half of the chain is included")
 }
 
 // Nothing that's relevant fits, so all of the budget is still there as each passage is tried.
 fn is_quick_down_a_chain() -> Bool {
   question = Question { tokens: ["a25000"] }
-  summarizes_in_time("a question down a chain", Corpus([chain()]), 25_000, 0, question)
+  summarizes_in_time("a question down a chain", unlinked_chain(), 25_000, 0, question)
 }
 
 // There's room for the whole chain, so only what's withheld can stop it. Each place is listed ten
@@ -72,7 +97,7 @@ fn is_quick_withholding(from: Size, to: Size) -> Bool {
   places = List.filled_by(to - from, back => Place { document: 0, passage: to - 1 - back })
   withheld = List.filled(10, places).flat_map(each => each)
   title = "a chain with {from}..{to} withheld"
-  summarizes_in_time(title, Corpus([chain()]), chain_size, from, withheld: withheld)
+  summarizes_in_time(title, unlinked_chain(), chain_size, from, withheld: withheld)
 }
 
 fn summarizes_in_time(
@@ -98,6 +123,8 @@ fn summarizes_in_time(
 }
 
 fn main() -> u8 {
+  for is_repetitive in [true, false] { check_half_a_chain(is_repetitive) }
+
   slow_cases = Order.all.sum(order => Refusal.all.count(refusal => not is_quick(order, refusal)))
   spans: List<(Size, Size)> = [(0, 1), (100, 101), (chain_size / 2, chain_size), (0, chain_size)]
   slow_spans = spans.count(((from, to)) => not is_quick_withholding(from, to))

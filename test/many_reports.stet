@@ -1,6 +1,7 @@
-// Summarizes fifty long reports, and a few awkward shapes of input, and prints the time each took.
-import lexrank { Corpus, Document, Extract, Options, Passage, Place, Question }
+// Summarizes fifty long reports in several ways, and prints the time that each took.
+import lexrank { Corpus, Document, Options, Passage, Place, Question }
 import random
+import ./support/timing { check, timed_summary }
 
 const report_count = 50
 const report_size = 200
@@ -25,47 +26,6 @@ fn report(edit rng: random.Rng, size: Size) -> Document {
 fn fifty_reports(size: Size) -> List<Document> {
   var rng = random.new(1)
   List.filled_by(report_count, _ => report(edit rng, size))
-}
-
-// Each passage depends on the one before, and the second half are the most attractive. They don't
-// fit, which takes a long walk to find out, unless they're also too similar to their neighbors.
-fn chain(size: Size, is_repetitive: Bool) -> Document {
-  List.filled_by(size, position => {
-    var tokens: List<Text> = ["a{position}"]
-    if position >= size / 2 {
-      tokens.push("a{position + 1}")
-      if not is_repetitive { tokens.push("b{position}") }
-    }
-
-    Passage { tokens, length: 1, depends_on: if position == 0 { [] } else { [position - 1] } }
-  })
-}
-
-fn timed_summary(
-  title: Str,
-  take documents: List<Document>,
-  budget: Size,
-  options: Options = Options {},
-) -> Extract {
-  start = Clock.monotonic()
-  corpus = Corpus(documents, options)
-  ranked = Clock.monotonic()
-  extract = corpus.summarize(budget)
-  Console.print("{title}: ranked in {ranked - start}, summarized in {Clock.monotonic() - ranked}")
-
-  var total_rank = 0.0
-  for document, passages in corpus.documents {
-    for passage in 0..passages.size { total_rank += corpus.rank(Place { document, passage }) }
-  }
-
-  check(total_rank.is_near(1.0, 1e-9), "the ranks add up to 1")
-  extract
-}
-
-data Broken { rule: Text }
-
-fn check(holds: Bool, rule: Str) {
-  if not holds { fail Broken { rule } }
 }
 
 fn check_brief_summary(title: Str, take reports: List<Document>, options: Options) {
@@ -154,17 +114,4 @@ fn main() {
 
   whole = timed_summary("no real budget", reports, 1 << 40)
   check(whole.excerpts.size > total / 2, "most passages are included")
-
-  for is_repetitive in [true, false] {
-    title = if is_repetitive { "one repetitive chain" } else { "one long chain" }
-    chained = timed_summary(title, [chain(total, is_repetitive)], total / 2)
-    check(chained.excerpts.size == total / 2, "the first half of the chain is included")
-  }
-
-  copies = List.filled(total / 5, Passage { tokens: ["same"], length: 1 })
-  check(timed_summary("all copies", [copies], total).choices.size == 1, "one copy is chosen")
-
-  unrelated = List.filled_by(total, number => Passage { tokens: ["a{number}"], length: 1 })
-  order = timed_summary("all tied", [unrelated], total).choices.map(choice => choice.place.passage)
-  check(order.size == total and order.is_sorted(), "ties are chosen in source order")
 }
