@@ -189,59 +189,74 @@ fn check_rules(case: Case) {
 type Budget = Int where 0 <= it <= 40
 type Tenths = Int where 0 <= it <= 10
 
-// A small case to be generated.
-data Small {
+// A case that's tried with nothing read, and with up to two sentences. The tests draw its parts as
+// parameters of their own, since documents that are drawn inside a record come out smaller.
+fn small_case(sketches: Sketches, budget: Budget, seen: Sentences) -> Case {
+  already_read = tokens_of_each(seen).first_items(each(0, 2))
+  Case { documents: documents_of(sketches), already_read, budget }
+}
+
+fn in_tenths(linked: Tenths, too_similar: Tenths) -> Limits {
+  Limits { linked: F64(linked) / 10.0, too_similar: F64(too_similar) / 10.0 }
+}
+
+test "small extracts keep the rules" (sketches: Sketches, budget: Budget, seen: Sentences) {
+  limits = Limits { linked: 0.1, too_similar: each(0.05, 0.5, 1.0) }
+  check_rules(Case { ..small_case(sketches, budget, seen), limits })
+}
+
+test "small extracts keep the rules, whatever the options" (
   sketches: Sketches,
   budget: Budget,
   seen: Sentences,
   linked: Tenths,
   too_similar: Tenths,
+) {
+  check_rules(Case { ..small_case(sketches, budget, seen), limits: in_tenths(linked, too_similar) })
 }
 
-// Each is tried with nothing read, and with up to two sentences.
-fn Small.case(self) -> Case {
-  Case {
-    documents: documents_of(@sketches),
-    already_read: tokens_of_each(@seen).first_items(each(0, 2)),
-    budget: @budget,
-    limits: Limits { linked: F64(@linked) / 10.0, too_similar: F64(@too_similar) / 10.0 },
-  }
-}
-
-test "small extracts keep the rules" (small: Small) {
-  limits = Limits { linked: 0.1, too_similar: each(0.05, 0.5, 1.0) }
-  check_rules(Case { ..small.case(), limits })
-}
-
-test "small extracts keep the rules, whatever the options" (small: Small) {
-  check_rules(small.case())
-}
-
-test "small extracts keep the rules, whatever the weights" (small: Small, hefts: Hefts) {
-  check_rules(Case { ..small.case(), weights: weights_of(hefts) })
+test "small extracts keep the rules, whatever the weights" (
+  sketches: Sketches,
+  budget: Budget,
+  seen: Sentences,
+  linked: Tenths,
+  too_similar: Tenths,
+  hefts: Hefts,
+) {
+  case = small_case(sketches, budget, seen)
+  check_rules(Case { ..case, limits: in_tenths(linked, too_similar), weights: weights_of(hefts) })
 }
 
 test "small extracts keep the rules, whatever the question" (
-  small: Small,
+  sketches: Sketches,
+  budget: Budget,
+  seen: Sentences,
+  linked: Tenths,
+  too_similar: Tenths,
   hefts: Hefts,
   asked: Sentence,
   least: Tenths,
 ) {
   weights: Weights? = if each(true, false) { weights_of(hefts) } else { none }
   question = Question { tokens: tokens_of(asked), least_relevance: each(0.0, F32(least) / 10.0) }
-  check_rules(Case { ..small.case(), weights, question })
+  case = small_case(sketches, budget, seen)
+  check_rules(Case { ..case, limits: in_tenths(linked, too_similar), weights, question })
 }
 
 // Each is a passage's number, once it's been wrapped around. They can repeat, and have no order.
 type Picks = List<u8> where it.size <= 6
 
 test "small extracts keep the rules, whatever is withheld" (
-  small: Small,
+  sketches: Sketches,
+  budget: Budget,
+  seen: Sentences,
+  linked: Tenths,
+  too_similar: Tenths,
   hefts: Hefts?,
   asked: Sentence?,
   picks: Picks,
 ) {
-  case = small.case()
+  case = small_case(sketches, budget, seen)
   places = places_in(case.documents)
   withheld: List<Place> = if places.is_empty() {
     []
@@ -251,7 +266,7 @@ test "small extracts keep the rules, whatever is withheld" (
 
   weights = hefts.map(given => weights_of(given))
   question = asked.map(sentence => Question { tokens: tokens_of(sentence) })
-  check_rules(Case { ..case, weights, question, withheld })
+  check_rules(Case { ..case, limits: in_tenths(linked, too_similar), weights, question, withheld })
 }
 
 // Low-numbered words are the commoner ones.
