@@ -6,12 +6,11 @@ part terms, proofs/lemmas
 
 import ./core/attribution
 import ./core/centrality { Rank }
+import ./core/copies as copying { is_copy }
 import ./core/coverage as coverages { Candidates, Coverage, prevails, scores_only_fall }
 import ./core/draft as drafts { Draft }
 import ./core/numbering as numberings { Numbering }
-import ./core/passages {
-  all_point_back, exists, has_in_a_row, in_source_order, needs, tokens_at, total_length,
-}
+import ./core/passages { all_point_back, exists, in_source_order, needs, tokens_at, total_length }
 import ./core/relevance as asking
 import ./core/similarity { Index, Link, is_row, meets }
 import ./core/weights as weighing { is_blank, is_ignored }
@@ -155,7 +154,7 @@ pub fn Corpus.with_copies(self, place: Place) -> List<Place> {
 
   original = @documents[place.document][place.passage]
   @numbering.places.filter(other => {
-    passages.is_copy(@documents[other.document][other.passage], original)
+    is_copy(@documents[other.document][other.passage], original)
   })
 }
 

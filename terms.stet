@@ -22,6 +22,11 @@ spec fn Corpus.reprints(self, place: Place, original: Place) -> Bool {
     or (not source.tokens.is_empty() and has_in_a_row(passage.tokens, source.tokens))
 }
 
+// The run's tokens are all among these, in order, with nothing between them.
+spec fn has_in_a_row(tokens: [Text], run: [Text]) -> Bool {
+  any start in 0..=tokens.size - run.size { tokens[start..start + run.size] == run }
+}
+
 // The same similarity if it makes a link, and otherwise 0.
 spec fn Corpus.strength(self, tokens: [Text], place: Place) -> F32 {
   opaque

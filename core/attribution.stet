@@ -1,5 +1,5 @@
 // Decides which choice speaks for each passage that was left out.
-import ./similarity { Link, beats, is_row }
+import ./similarity { Link, is_row }
 
 // Given each choice's links, returns the numbers of the passages that each one stands for, in
 // order. A passage that isn't skipped goes to the choice that it's most strongly linked to, or the
@@ -79,4 +79,9 @@ pub spec fn is_nearest(choices: [[Link]], choice: Int, link: Link) -> Bool {
       if other.to == link.to { beats(choice, link.strength, rival, other.strength) }
     }
   }
+}
+
+// The stronger link wins, and a tie goes to the earlier choice.
+spec fn beats(choice: Int, strength: F32, rival: Int, rival_strength: F32) -> Bool {
+  strength > rival_strength or (strength == rival_strength and choice <= rival)
 }

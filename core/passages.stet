@@ -1,4 +1,5 @@
-// What the caller supplies.
+// What the caller supplies, and the terms in which claims speak of it.
+part proofs/passages
 
 pub data Passage {
   // Only compared to find copies. It's carried into the extract, for the caller to show.
@@ -9,17 +10,6 @@ pub data Passage {
   length: Size,
   // The positions, from 0, of the earlier passages in its document that it can't be read without.
   depends_on: List<Size> = [],
-}
-
-// Whether this passage has the original's text, or all its tokens in a row if it has any.
-pub fn is_copy(passage: Passage, original: Passage) -> Bool {
-  if passage.text == original.text { return true }
-  if original.tokens.is_empty() { return false }
-  for start in 0..=passage.tokens.size - original.tokens.size {
-    if passage.tokens[start..].starts_with(original.tokens) { return true }
-  }
-
-  false
 }
 
 // A document's passages, in the order that they're read.
@@ -77,11 +67,6 @@ pub fn tokens_at(documents: [Document], place: Place) -> [Text] {
   passage.tokens
 }
 
-// The run's tokens are all among these, in order, with nothing between them.
-pub spec fn has_in_a_row(tokens: [Text], run: [Text]) -> Bool {
-  any start in 0..=tokens.size - run.size { tokens[start..start + run.size] == run }
-}
-
 // Each place comes after all those before it in the list, so none is there twice.
 pub spec fn in_source_order(places: [Place]) -> Bool {
   every later in 0..places.size {
@@ -111,51 +96,5 @@ pub spec fn needs(documents: [Document], place: Place, other: Place) -> Bool {
 
   any direct in dependencies(documents, place) {
     direct.passage < place.passage and (direct == other or needs(documents, direct, other))
-  }
-}
-
-pub proof fn needs_is_transitive(documents: [Document], a: Place, b: Place, c: Place) {
-  decreases a.passage
-  claim if needs(documents, a, b) and needs(documents, b, c) { needs(documents, a, c) }
-
-  prove every direct in dependencies(documents, a) {
-    if direct.passage < a.passage and needs(documents, direct, b) and needs(documents, b, c) {
-      needs(documents, direct, c)
-    }
-  } by {
-    needs_is_transitive(documents, direct, b, c)
-  }
-}
-
-// A list that has its passages' direct dependencies has the indirect ones too.
-pub proof fn has_all_needs(documents: [Document], places: [Place], place: Place, other: Place) {
-  require every each in places {
-    every direct in dependencies(documents, each) { places.has(direct) }
-  }
-
-  decreases place.passage
-  claim if places.has(place) and needs(documents, place, other) { places.has(other) }
-
-  prove every direct in dependencies(documents, place) {
-    if direct.passage < place.passage and places.has(direct) and needs(documents, direct, other) {
-      places.has(other)
-    }
-  } by {
-    has_all_needs(documents, places, direct, other)
-  }
-}
-
-// Some different passages are no longer than any list that has them all.
-pub proof fn part_is_no_longer(documents: [Document], few: [Place], all: [Place]) {
-  require every j in 0..few.size {
-    every i in 0..j { few[i] != few[j] }
-  }
-
-  require every place in few { all.has(place) }
-  decreases few.size
-  claim total_length(documents, few) <= total_length(documents, all)
-
-  if few.last() is some(last) and all.find(last) is some(at) {
-    part_is_no_longer(documents, few[..few.size - 1], all.without(at))
   }
 }

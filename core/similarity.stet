@@ -152,11 +152,6 @@ pub spec fn meets(similarity: F32, threshold: F32) -> Bool {
   similarity >= threshold and similarity > 0.0
 }
 
-// The higher value wins, and a tie goes to the lower number.
-pub spec fn beats(number: Int, value: F32, rival: Int, rival_value: F32) -> Bool {
-  value > rival_value or (value == rival_value and number <= rival)
-}
-
 // The links are to passages that exist, in order.
 pub spec fn is_row(links: [Link], passage_count: Int) -> Bool {
   (every link in links { link.to < passage_count }) and every j in 0..links.size {

@@ -1,7 +1,7 @@
-// The README's way to withhold a passage's copies.
-import ../lexrank { Corpus, Document, Options, Passage, Weights }
+// Finding a passage's copies, to withhold them.
+import ../lexrank { Choice, Corpus, Document, Options, Passage, Weights }
 import ./answers { chosen, empty, standing, texts }
-import ./inputs { at, line, openings, places_in, reports }
+import ./inputs { at, equally_weighed, line, openings, places_in, reports }
 
 const wire = "the elm valley dam broke on monday after heavy rain"
 
@@ -77,6 +77,21 @@ test "a copy that was changed in the middle, cut short or split isn't caught" {
   edited = reports(["the dam broke", "the old dam broke", "the dam"])
   corpus = Corpus(edited + [[line("the dam"), line("broke")]])
   expect corpus.with_copies(at(0, 0)) == [at(0, 0)]
+}
+
+// Why near-duplicates aren't the way to find copies.
+
+test "near-duplicates take in rewordings as well as copies" {
+  corpus = equally_weighed(reports(["dam broke monday", "dam broke monday", "dam broke tuesday"]))
+  expect corpus.summarize(10, withheld: [at(0, 0)] + corpus.near_duplicates(at(0, 0))) == empty()
+  expect standing(corpus.summarize(10, withheld: openings([0, 1]))) == [(at(2, 0), 2)]
+}
+
+test "near-duplicates miss the copies of a passage with no tokens, which can come in as context" {
+  report = [Passage { ..line("So it was"), tokens: [] }, line("dam broke", [0])]
+  corpus = equally_weighed([report, report])
+  expect corpus.summarize(10, withheld: [at(0, 0)] + corpus.near_duplicates(at(0, 0))).choices
+    == [Choice { place: at(1, 1), context: [at(1, 0)], stands_for: [at(0, 1)] }]
 }
 
 test "near-duplicates catch such copies in a few short reports, and miss them all in many" {

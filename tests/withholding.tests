@@ -98,18 +98,3 @@ test "a copy of a withheld passage can come in as context" {
   expect corpus.summarize(10, question: ask("flooded"), withheld: [at(0, 0)]).choices
     == [Choice { place: at(1, 1), context: [at(1, 0)], stands_for: [at(0, 1)] }]
 }
-
-// Why near-duplicates aren't the way to find copies.
-
-test "near-duplicates take in rewordings as well as copies" {
-  corpus = equally_weighed(reports(["dam broke monday", "dam broke monday", "dam broke tuesday"]))
-  expect corpus.summarize(10, withheld: [at(0, 0)] + corpus.near_duplicates(at(0, 0))) == empty()
-  expect standing(corpus.summarize(10, withheld: openings([0, 1]))) == [(at(2, 0), 2)]
-}
-
-test "near-duplicates miss the copies of a passage with no tokens, which can come in as context" {
-  report = [Passage { ..line("So it was"), tokens: [] }, line("dam broke", [0])]
-  corpus = equally_weighed([report, report])
-  expect corpus.summarize(10, withheld: [at(0, 0)] + corpus.near_duplicates(at(0, 0))).choices
-    == [Choice { place: at(1, 1), context: [at(1, 0)], stands_for: [at(0, 1)] }]
-}
