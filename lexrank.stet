@@ -5,9 +5,10 @@ pub module
 part terms, proofs/lemmas
 
 import ./core/attribution
+import ./core/candidates as queue { Candidates, prevails }
 import ./core/centrality { Rank }
 import ./core/copies as copying { is_copy }
-import ./core/coverage as coverages { Candidates, Coverage, prevails, scores_only_fall }
+import ./core/coverage as coverages { Coverage, scores_only_fall }
 import ./core/draft as drafts { Draft }
 import ./core/numbering as numberings { Numbering }
 import ./core/passages { all_point_back, exists, in_source_order, needs, tokens_at, total_length }
@@ -397,7 +398,7 @@ fn Corpus.choose(
     // So does the coverage.
     invariant @is_coverage_of(coverage, already_read, relevances, choices)
 
-    // No stored gain is too low, so a better passage can't be hidden further down the heap.
+    // No stored score is too low, so a better passage can't be hidden further down the heap.
     invariant candidates.has_bounds(coverage, @links, ranks)
 
     // Only a relevant passage is ever a candidate.

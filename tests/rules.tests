@@ -92,22 +92,22 @@ fn World.may_choose(self, included: [Int], choice: Int) -> Bool {
     and not after.any(other => @withheld.has(@places[other]))
 }
 
-fn World.gain(self, included: [Int], choice: Int) -> F64 {
+fn World.score(self, included: [Int], choice: Int) -> F64 {
   seen = @read_similarities + included.map(number => @similarities[number])
-  var gain = 0.0
+  var score = 0.0
   for number, rank in @ranks {
     var covered = model.rounded(0.1)
     for row in seen { covered = max(covered, row[number]) }
-    gain += rank * @relevances[number] * max(@similarities[choice][number] - covered, 0.0)
+    score += rank * @relevances[number] * max(@similarities[choice][number] - covered, 0.0)
   }
 
-  gain
+  score
 }
 
-fn World.best_gain(self, included: [Int]) -> F64 {
+fn World.best_score(self, included: [Int]) -> F64 {
   var best = 0.0
   for choice in 0..@places.size {
-    if @may_choose(included, choice) { best = max(best, @gain(included, choice)) }
+    if @may_choose(included, choice) { best = max(best, @score(included, choice)) }
   }
 
   best
@@ -141,16 +141,16 @@ fn World.check_extract(self, extract: Extract) {
   choices = extract.choices.map(choice => @number(choice.place))
   for turn, choice in choices {
     expect @may_choose(included, choice)
-    gain = @gain(included, choice)
-    expect gain > 1e-12 * @lowest_relevance()
+    score = @score(included, choice)
+    expect score > 1e-12 * @lowest_relevance()
 
-    // The package keeps similarities and gains to seven digits, however small they are.
-    expect gain.is_near(@best_gain(included), 1e-6 * gain)
+    // The package keeps similarities and scores to seven digits, however small they are.
+    expect score.is_near(@best_score(included), 1e-6 * score)
 
     // A tie goes to the first in source order.
     for earlier in 0..choice {
       if not @may_choose(included, earlier) { continue }
-      expect not @gain(included, earlier).is_near(gain, 1e-14 * max(gain, @lowest_relevance()))
+      expect not @score(included, earlier).is_near(score, 1e-14 * max(score, @lowest_relevance()))
     }
 
     after = @after_choosing(included, choice)
@@ -159,7 +159,7 @@ fn World.check_extract(self, extract: Extract) {
     included = after
   }
 
-  expect @best_gain(included) == 0.0
+  expect @best_score(included) == 0.0
   expect extract.excerpts.map(excerpt => excerpt.place) == included.map(number => @places[number])
   expect extract.excerpts.map(excerpt => excerpt.passage) == included.map(n => @passages[n])
   expect not extract.excerpts.any(excerpt => @withheld.has(excerpt.place))

@@ -1,5 +1,4 @@
-// Why a gain that `Candidates` stored earlier is still an upper bound, and why a tie is never far
-// from the best.
+// Why a score that was worked out earlier is still an upper bound.
 part of coverage
 
 // Seeing more never raises a score, however its sum rounds.
@@ -33,18 +32,4 @@ proof fn sum_falls(high_sum: F64, low_sum: F64, rank: F64, high: F64, low: F64) 
   require 0.0 <= low_sum <= high_sum, 0.0 <= rank <= 1.0, 0.0 <= low <= high <= 1.0
   claim low_sum + rank * low <= high_sum + rank * high
   prove high_sum + rank * low <= high_sum + rank * high
-}
-
-// A score that ties with the lead is within one part in a million of any that's no higher than it.
-proof fn ties_are_close(lead: F32, coverage: Coverage, links: [List<Link>], ranks: [Rank]) {
-  claim every row in links {
-    score = coverage.score(row, ranks)
-    if score <= lead { score * 0.9999991 <= lowest_tie(lead) }
-  } by {
-    margin_is_small(coverage.score(row, ranks), lead)
-  }
-}
-
-proof fn margin_is_small(score: F32, lead: F32) {
-  claim if 0.0 <= score <= lead { score * 0.9999991 <= lowest_tie(lead) }
 }
