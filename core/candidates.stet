@@ -8,25 +8,32 @@ import ./coverage as coverages { Coverage }
 import ./relevance { Relevance }
 import ./similarity { Link }
 
-// The lowest score that ties with this one. Scores that should be equal can differ in their seventh
-// digit, since similarities are rounded and parts are added in different orders. The margin is half
-// of one part in a million, so that a score that's higher by a whole part still wins after
-// rounding.
+// A score ties with a higher one if it's at least this share of it. Scores that should be equal can
+// differ in their seventh digit, since similarities are rounded and parts are added in different
+// orders. The margin is half of one part in a million, so that a score that's higher by a whole
+// part still wins after rounding.
+const tying_share: F32 = 0.9999995
+
+// The claims promise that a choice has at least this share of the best score, which is within one
+// part in a million, with room for rounding. It isn't worked out from `tying_share`, so that a
+// wider tie would break the proof.
+const promised_share: F32 = 0.9999991
+
 fn lowest_tie(score: F32) -> F32 {
   claim if score >= 0.0 { result <= score }
 
-  score * 0.9999995
+  score * tying_share
 }
 
 // This score is above an earlier rival's, and less than one part in a million below a later one's.
-// The factor leaves room for its own rounding.
 pub spec fn prevails(number: Int, score: F32, rival: Int, rival_score: F32) -> Bool {
-  if rival < number { rival_score < score } else { score >= rival_score * 0.9999991 }
+  if rival < number { rival_score < score } else { score >= rival_score * promised_share }
 }
 
 // The relevant passages that aren't blocked and haven't yet been offered.
 pub type Candidates {
-  // The highest score when `tied` was last filled. No score can have risen above it since.
+  // The highest score when `tied` was last filled. No score can have risen above it since. It's
+  // infinite until the passages have been scored.
   lead: F32,
   // The passages that may still tie with the lead, with the first in source order last. They're
   // gathered once, so that thousands of ties aren't searched again for each choice.
@@ -60,6 +67,9 @@ pub fn Candidates.new(relevances: [Relevance], is_blocked: [Bool]) -> Candidates
     if relevance > 0.0 and not is_blocked[number] { unscored.push(number) }
   }
 
+  // A passage that has no score yet could have any, so its bound is infinite, and it may tie with
+  // an infinite lead. None does, so the first `take_best` scores each once and moves it to the
+  // heap. Starting them in the heap would cost each one an extra push and pop.
   unscored.reverse()
   Candidates { lead: F32.infinity(), tied: unscored, heap: Heap() }
 }
@@ -263,6 +273,5 @@ fn Candidates.find_leader(
   none
 }
 
-fn is_better(a: Candidate, b: Candidate) -> Bool {
-  a.score > b.score or (a.score == b.score and a.number < b.number)
-}
+// Equal scores can leave the heap in any order, since `tied` settles which is first.
+fn is_better(a: Candidate, b: Candidate) -> Bool { a.score > b.score }

@@ -5,12 +5,12 @@ part of candidates
 proof fn ties_are_close(lead: F32, coverage: Coverage, links: [List<Link>], ranks: [Rank]) {
   claim every row in links {
     score = coverage.score(row, ranks)
-    if score <= lead { score * 0.9999991 <= lowest_tie(lead) }
+    if score <= lead { score * promised_share <= lowest_tie(lead) }
   } by {
     margin_is_small(coverage.score(row, ranks), lead)
   }
 }
 
 proof fn margin_is_small(score: F32, lead: F32) {
-  claim if 0.0 <= score <= lead { score * 0.9999991 <= lowest_tie(lead) }
+  claim if 0.0 <= score <= lead { score * promised_share <= lowest_tie(lead) }
 }
