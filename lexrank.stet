@@ -8,7 +8,7 @@ import ./core/attribution
 import ./core/candidates as queue { Candidates, prevails }
 import ./core/centrality { Rank }
 import ./core/copies as copying { is_copy }
-import ./core/coverage as coverages { Coverage, scores_only_fall }
+import ./core/coverage as coverages { Coverage, Worth, scores_only_fall }
 import ./core/draft as drafts { Draft }
 import ./core/numbering as numberings { Numbering }
 import ./core/passages { all_point_back, exists, in_source_order, needs, tokens_at, total_length }
@@ -351,7 +351,7 @@ fn Corpus.coverage_of(self, already_read: [List<Text>], relevances: [Relevance])
   require relevances.size == @numbering.places.size
   claim @is_coverage_of(result, already_read, relevances, [])
 
-  var coverage = Coverage(relevances)
+  var coverage = Coverage(@ranks, relevances)
   for at, tokens in already_read {
     invariant @is_coverage_of(coverage, already_read[..at], relevances, [])
 
@@ -386,9 +386,8 @@ fn Corpus.choose(
   }
 
   var candidates = Candidates(relevances, withholding.blocked(@documents, @numbering, withheld))
-  ranks = List.filled_by(@ranks.size, number => Rank(@ranks[number] * F64(relevances[number])))
   var coverage = @coverage_of(already_read, relevances), choices = List<Choice>()
-  while candidates.take_best(coverage, @links, ranks) is some(best) {
+  while candidates.take_best(coverage, @links) is some(best) {
     invariant @avoids_repeats(choices)
     invariant @has_exact_context(choices)
 
@@ -399,7 +398,7 @@ fn Corpus.choose(
     invariant @is_coverage_of(coverage, already_read, relevances, choices)
 
     // No stored score is too low, so a better passage can't be hidden further down the heap.
-    invariant candidates.has_bounds(coverage, @links, ranks)
+    invariant candidates.has_bounds(coverage, @links)
 
     // Only a relevant passage is ever a candidate.
     invariant every number, relevance in relevances {
@@ -422,16 +421,14 @@ fn Corpus.choose(
     place = @numbering.places[best]
     spec earlier_draft = draft
     spec earlier_coverage = coverage
-    proof beats_the_rest(
-      self, draft, coverage, ranks, already_read, relevances, withheld, choices, best,
-    )
+    proof beats_the_rest(self, draft, coverage, already_read, relevances, withheld, choices, best)
 
     // A passage that's refused now would be refused later too, since the draft only grows.
     context = draft.offer(@documents, place, @near_duplicates(place)) else continue
     choice = Choice { place, context }
     @cover(edit coverage, context + [place])
     proof covers_one_more(
-      self, earlier_coverage, coverage, ranks, already_read, relevances, choices, choice,
+      self, earlier_coverage, coverage, already_read, relevances, choices, choice,
     )
     proof all_stay_settled(
       self, earlier_draft, draft, already_read, relevances, withheld, choices, choice,

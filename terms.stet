@@ -99,10 +99,10 @@ spec fn Corpus.is_relevant(self, relevances: [Relevance], place: Place) -> Bool 
   number < relevances.size and relevances[number] > 0.0
 }
 
-// Each passage counts for its rank times its relevance.
-spec fn Corpus.are_ranks_for(self, ranks: [Rank], relevances: [Relevance]) -> Bool {
-  ranks.size == relevances.size == @ranks.size
-    and every number, rank in ranks { rank == @ranks[number] * F64(relevances[number]) }
+// Each passage is worth its rank times its relevance.
+spec fn Corpus.are_worths_for(self, worths: [Worth], relevances: [Relevance]) -> Bool {
+  worths.size == relevances.size == @ranks.size
+    and every number, worth in worths { worth == @ranks[number] * F64(relevances[number]) }
 }
 
 // Whether one of these choices puts the passage in the extract, as itself or as its context.
@@ -163,7 +163,7 @@ spec fn Corpus.is_covered(
 }
 
 // A relevant passage's level is its strongest link to anything that was read or brought in, or else
-// 0.1. Any other's is 1, which nothing can raise.
+// 0.1. Any other's is 1, which nothing can raise. The worths are right too.
 spec fn Corpus.is_coverage_of(
   self,
   coverage: Coverage,
@@ -171,18 +171,20 @@ spec fn Corpus.is_coverage_of(
   relevances: [Relevance],
   choices: [Choice],
 ) -> Bool {
-  coverage.levels.size == @numbering.places.size and every number, place in @numbering.places {
-    level = coverage.levels[number]
-    if @is_relevant(relevances, place) {
-      @is_covered(already_read, choices, place, level)
-        and already_read.all(tokens => @strength(tokens, place) <= level)
-        and every other: Place {
-          if brings(choices, other) { @strength(tokens_at(@documents, other), place) <= level }
-        }
-    } else {
-      level == 1.0
+  @are_worths_for(coverage.worths, relevances)
+    and coverage.levels.size == @numbering.places.size
+    and every number, place in @numbering.places {
+      level = coverage.levels[number]
+      if @is_relevant(relevances, place) {
+        @is_covered(already_read, choices, place, level)
+          and already_read.all(tokens => @strength(tokens, place) <= level)
+          and every other: Place {
+            if brings(choices, other) { @strength(tokens_at(@documents, other), place) <= level }
+          }
+      } else {
+        level == 1.0
+      }
     }
-  }
 }
 
 // Some relevant passage is more strongly linked to this one than to anything that was read or
@@ -231,8 +233,8 @@ spec fn Corpus.all_are_best(
 }
 
 // Of the passages that could be chosen next, each earlier one scores less than this one, and none
-// scores more by over one part in a million. Only one set of levels meets `is_coverage_of`, and one
-// of ranks `are_ranks_for`, so each `any` just names it.
+// scores more by over one part in a million. Only one coverage meets `is_coverage_of`, so the `any`
+// just names it.
 spec fn Corpus.is_best(
   self,
   budget: Size,
@@ -245,17 +247,14 @@ spec fn Corpus.is_best(
   opaque
   own = @numbering.places.find(place) else return false
   any coverage: Coverage {
-    @is_coverage_of(coverage, already_read, relevances, choices) and any ranks: List<Rank> {
-      @are_ranks_for(ranks, relevances)
-        and @wins(coverage, ranks, budget, already_read, relevances, withheld, choices, own)
-    }
+    @is_coverage_of(coverage, already_read, relevances, choices)
+      and @wins(coverage, budget, already_read, relevances, withheld, choices, own)
   }
 }
 
 spec fn Corpus.wins(
   self,
   coverage: Coverage,
-  ranks: [Rank],
   budget: Size,
   already_read: [List<Text>],
   relevances: [Relevance],
@@ -266,12 +265,7 @@ spec fn Corpus.wins(
   0 <= own < @links.size and every number, rival in @numbering.places {
     if not brings(choices, rival)
         and @could_choose(budget, already_read, relevances, withheld, choices, rival) {
-      prevails(
-        own,
-        coverage.score(@links[own], ranks),
-        number,
-        coverage.score(@links[number], ranks),
-      )
+      prevails(own, coverage.score(@links[own]), number, coverage.score(@links[number]))
     }
   }
 }

@@ -3,7 +3,6 @@
 // bound, and few have to be worked out again for each choice.
 part proofs/candidates
 
-import ./centrality { Rank }
 import ./coverage as coverages { Coverage }
 import ./relevance { Relevance }
 import ./similarity { Link }
@@ -53,6 +52,8 @@ spec fn is_descending(numbers: [Size]) -> Bool {
 
 data Candidate { number: Size, score: F32 } where score >= 0.0
 
+// A passage that isn't relevant is left out here as well as in `Coverage.new`. That only stops it
+// from counting in a score, and it could still score well itself, by resembling relevant ones.
 pub fn Candidates.new(relevances: [Relevance], is_blocked: [Bool]) -> Candidates {
   require is_blocked.size == relevances.size
   claim every number: Size {
@@ -86,13 +87,8 @@ pub spec fn Candidates.is_at_least(self, number: Int, score: F32) -> Bool {
 }
 
 // No passage's stored score is below its score now.
-pub spec fn Candidates.has_bounds(
-  self,
-  coverage: Coverage,
-  links: [List<Link>],
-  ranks: [Rank],
-) -> Bool {
-  every number, row in links { @is_at_least(number, coverage.score(row, ranks)) }
+pub spec fn Candidates.has_bounds(self, coverage: Coverage, links: [List<Link>]) -> Bool {
+  every number, row in links { @is_at_least(number, coverage.score(row)) }
 }
 
 // The passage prevails over every candidate that would add something.
@@ -101,28 +97,20 @@ pub spec fn Candidates.are_beaten_by(
   best: Size,
   coverage: Coverage,
   links: [List<Link>],
-  ranks: [Rank],
 ) -> Bool {
   best < links.size and every number, row in links {
     if @has(number) and not coverage.covers(row) {
-      prevails(best, coverage.score(links[best], ranks), number, coverage.score(row, ranks))
+      prevails(best, coverage.score(links[best]), number, coverage.score(row))
     }
   }
 }
 
 // Removes the first passage that ties with the lead, and returns its number. When none does, the
 // highest score becomes the lead. Returns none when no passage would add anything.
-pub fn Candidates.take_best(
-  edit self,
-  coverage: Coverage,
-  links: [List<Link>],
-  ranks: [Rank],
-) -> Size? {
-  spec had_bounds = (old self).has_bounds(coverage, links, ranks)
-  claim if had_bounds { @has_bounds(coverage, links, ranks) }
-  claim if had_bounds and result is some(best) {
-    (old self).are_beaten_by(best, coverage, links, ranks)
-  }
+pub fn Candidates.take_best(edit self, coverage: Coverage, links: [List<Link>]) -> Size? {
+  spec had_bounds = (old self).has_bounds(coverage, links)
+  claim if had_bounds { @has_bounds(coverage, links) }
+  claim if had_bounds and result is some(best) { (old self).are_beaten_by(best, coverage, links) }
 
   claim if result is some(best) { (old self).has(best) and not coverage.covers(links[best]) }
   claim every number: Size {
@@ -135,15 +123,15 @@ pub fn Candidates.take_best(
   }
 
   loop {
-    invariant if had_bounds { @has_bounds(coverage, links, ranks) }
+    invariant if had_bounds { @has_bounds(coverage, links) }
     invariant @remain_from(old self, none, coverage, links)
 
-    if @take_tied(coverage, links, ranks) is some(number) { return number }
-    leader = try @gather_ties(coverage, links, ranks)
+    if @take_tied(coverage, links) is some(number) { return number }
+    leader = try @gather_ties(coverage, links)
 
     // The leader is usually the first, and its score needn't be worked out again.
     if @tied.last() == leader {
-      proof ties_are_close(@lead, coverage, links, ranks)
+      proof ties_are_close(@lead, coverage, links)
       return @tied.pop()
     }
   }
@@ -166,14 +154,9 @@ spec fn Candidates.remain_from(
 }
 
 // Removes the first passage that still ties with the lead. Those before it go back in the heap.
-fn Candidates.take_tied(
-  edit self,
-  coverage: Coverage,
-  links: [List<Link>],
-  ranks: [Rank],
-) -> Size? {
-  spec had_bounds = (old self).has_bounds(coverage, links, ranks)
-  claim if had_bounds { @has_bounds(coverage, links, ranks) }
+fn Candidates.take_tied(edit self, coverage: Coverage, links: [List<Link>]) -> Size? {
+  spec had_bounds = (old self).has_bounds(coverage, links)
+  claim if had_bounds { @has_bounds(coverage, links) }
   claim @remain_from(old self, result, coverage, links)
   claim if result is some(best) {
     (old self).has(best) and not coverage.covers(links[best])
@@ -181,18 +164,16 @@ fn Candidates.take_tied(
     @tied.is_empty()
   }
 
-  claim if had_bounds and result is some(best) {
-    (old self).are_beaten_by(best, coverage, links, ranks)
-  }
+  claim if had_bounds and result is some(best) { (old self).are_beaten_by(best, coverage, links) }
 
   while @tied.pop() is some(number) {
     invariant is_heap(@heap.items(), is_better) and is_descending(@tied)
-    invariant if had_bounds { @has_bounds(coverage, links, ranks) }
+    invariant if had_bounds { @has_bounds(coverage, links) }
     invariant @remain_from(old self, none, coverage, links)
 
-    score = coverage.score_if_any(links[number], ranks) else continue
+    score = coverage.score_if_any(links[number]) else continue
     if score >= lowest_tie(@lead) {
-      proof ties_are_close(@lead, coverage, links, ranks)
+      proof ties_are_close(@lead, coverage, links)
       return number
     }
 
@@ -204,24 +185,19 @@ fn Candidates.take_tied(
 
 // Makes the highest score the lead, and moves the passages that may tie with it out of the heap.
 // Returns the passage that has that score, or none when no passage would add anything.
-fn Candidates.gather_ties(
-  edit self,
-  coverage: Coverage,
-  links: [List<Link>],
-  ranks: [Rank],
-) -> Size? {
+fn Candidates.gather_ties(edit self, coverage: Coverage, links: [List<Link>]) -> Size? {
   proved require @tied.is_empty()
-  claim if (old self).has_bounds(coverage, links, ranks) { @has_bounds(coverage, links, ranks) }
+  claim if (old self).has_bounds(coverage, links) { @has_bounds(coverage, links) }
   claim @remain_from(old self, none, coverage, links)
   claim if result is some(leader) {
     leader < links.size
       and not coverage.covers(links[leader])
-      and coverage.score(links[leader], ranks) == @lead
+      and coverage.score(links[leader]) == @lead
   } else {
     every number: Size { not @has(number) }
   }
 
-  leader = try @find_leader(coverage, links, ranks)
+  leader = try @find_leader(coverage, links)
   spec before = self
   @lead = leader.score
   while @heap.peek() is some(next) and next.score >= lowest_tie(@lead) {
@@ -240,19 +216,14 @@ fn Candidates.gather_ties(
 
 // Brings scores up to date until the heap's first is, and returns that candidate without removing
 // it. Those that add nothing are dropped.
-fn Candidates.find_leader(
-  edit self,
-  coverage: Coverage,
-  links: [List<Link>],
-  ranks: [Rank],
-) -> Candidate? {
-  spec had_bounds = (old self).has_bounds(coverage, links, ranks)
-  claim if had_bounds { @has_bounds(coverage, links, ranks) }
+fn Candidates.find_leader(edit self, coverage: Coverage, links: [List<Link>]) -> Candidate? {
+  spec had_bounds = (old self).has_bounds(coverage, links)
+  claim if had_bounds { @has_bounds(coverage, links) }
   claim @remain_from(old self, none, coverage, links) and @tied == old @tied
   claim if result is some(leader) {
     leader.number < links.size
       and not coverage.covers(links[leader.number])
-      and coverage.score(links[leader.number], ranks) == leader.score
+      and coverage.score(links[leader.number]) == leader.score
       and every candidate in @heap.items() { candidate.score <= leader.score }
   } else {
     @heap.is_empty()
@@ -260,10 +231,10 @@ fn Candidates.find_leader(
 
   while @heap.peek() is some(top) {
     invariant is_heap(@heap.items(), is_better)
-    invariant if had_bounds { @has_bounds(coverage, links, ranks) }
+    invariant if had_bounds { @has_bounds(coverage, links) }
     invariant @remain_from(old self, none, coverage, links)
 
-    found = coverage.score_if_any(links[top.number], ranks)
+    found = coverage.score_if_any(links[top.number])
     if found == top.score { return top }
     number = top.number
     @heap.pop(is_better)

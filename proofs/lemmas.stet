@@ -66,8 +66,10 @@ proof fn covered_adds_nothing(
 }
 
 // Each level has risen to its passage's strongest link to these places, unless it was higher.
+// The worths are as they were.
 spec fn Corpus.is_raised_by(self, before: Coverage, after: Coverage, places: [Place]) -> Bool {
   before.levels.size == after.levels.size == @numbering.places.size
+    and identical(before.worths, after.worths)
     and every number, place in @numbering.places {
       level = after.levels[number]
       level >= before.levels[number]
@@ -82,7 +84,6 @@ proof fn covers_one_more(
   corpus: Corpus,
   before: Coverage,
   after: Coverage,
-  ranks: [Rank],
   already_read: [List<Text>],
   relevances: [Relevance],
   earlier: [Choice],
@@ -91,8 +92,8 @@ proof fn covers_one_more(
   require corpus.is_coverage_of(before, already_read, relevances, earlier)
   require corpus.is_raised_by(before, after, choice.context + [choice.place])
   claim corpus.is_coverage_of(after, already_read, relevances, earlier + [choice])
-  claim every row in corpus.links { after.score(row, ranks) <= before.score(row, ranks) } by {
-    scores_only_fall(before, after, row, ranks)
+  claim every row in corpus.links { after.score(row) <= before.score(row) } by {
+    scores_only_fall(before, after, row)
   }
 
   prove every each: Place {
@@ -353,14 +354,12 @@ proof fn beats_the_rest(
   corpus: Corpus,
   draft: Draft,
   coverage: Coverage,
-  ranks: [Rank],
   already_read: [List<Text>],
   relevances: [Relevance],
   withheld: [Place],
   choices: [Choice],
   best: Int,
 ) {
-  require corpus.are_ranks_for(ranks, relevances)
   require 0 <= best < corpus.links.size,
     corpus.is_coverage_of(coverage, already_read, relevances, choices)
   require every place: Place { draft.has(place) == brings(choices, place) }
@@ -372,9 +371,9 @@ proof fn beats_the_rest(
     corpus.is_settled(draft, already_read, relevances, withheld, choices, rival)
       or prevails(
         best,
-        coverage.score(corpus.links[best], ranks),
+        coverage.score(corpus.links[best]),
         number,
-        coverage.score(corpus.links[number], ranks),
+        coverage.score(corpus.links[number]),
       )
   }
 
@@ -396,9 +395,7 @@ proof fn beats_the_rest(
     settled_is_not_chosen(corpus, draft, already_read, relevances, withheld, choices, rival)
   }
 
-  prove corpus.wins(
-    coverage, ranks, draft.budget, already_read, relevances, withheld, choices, best,
-  )
+  prove corpus.wins(coverage, draft.budget, already_read, relevances, withheld, choices, best)
 }
 
 // Which passage is best depends only on which passages are in.

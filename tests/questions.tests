@@ -184,6 +184,15 @@ test "a passage that isn't relevant isn't chosen, even if it would cover relevan
   expect equally_weighed([[line("a b c d")], long]).summarize(1, question: ask("q")) == empty()
 }
 
+test "a relevant passage isn't chosen if it would only cover ones that aren't relevant" {
+  corpus = equally_weighed(reports(["q y", "y"]))
+
+  // To seven digits, this is fully like the first report. It's a little less like the second.
+  already_read = [tokenize("q y ".repeat(5_000) + "q")]
+  expect standing(corpus.summarize(1, already_read)) == [(at(1, 0), 1)]
+  expect corpus.summarize(1, already_read, ask("q")) == empty()
+}
+
 test "a relevant passage with no tokens is listed, but never chosen" {
   corpus = equally_weighed([[line("dam"), line("", [0])]])
   expect listed(corpus, ask("dam")) == [(at(0, 0), "1.0000"), (at(0, 1), "0.5000")]

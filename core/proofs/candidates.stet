@@ -2,12 +2,12 @@
 part of candidates
 
 // A score that ties with the lead is within one part in a million of any that's no higher than it.
-proof fn ties_are_close(lead: F32, coverage: Coverage, links: [List<Link>], ranks: [Rank]) {
+proof fn ties_are_close(lead: F32, coverage: Coverage, links: [List<Link>]) {
   claim every row in links {
-    score = coverage.score(row, ranks)
+    score = coverage.score(row)
     if score <= lead { score * promised_share <= lowest_tie(lead) }
   } by {
-    margin_is_small(coverage.score(row, ranks), lead)
+    margin_is_small(coverage.score(row), lead)
   }
 }
 
