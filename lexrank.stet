@@ -64,6 +64,17 @@ pub data Choice {
 
 pub data RelevantPassage { place: Place, relevance: Relevance }
 
+// What one call of `summarize` asks for.
+data Request {
+  budget: Size,
+  already_read: [List<Text>],
+  question: read Question?,
+  withheld: [Place],
+}
+
+// What was chosen for a request, and each passage's relevance to it.
+data Selection { draft: Draft, choices: List<Choice>, relevances: List<Relevance> }
+
 // Near-duplicates are found by their links, so they have to be linked.
 fn Options.link_threshold(self) -> Similarity { min(@linked, @too_similar) }
 
@@ -196,7 +207,7 @@ pub fn Corpus.summarize(
   question: Question? = none,
   withheld: [Place] = [],
 ) -> Extract {
-  spec relevances = @relevances(question)
+  spec request = Request { budget, already_read, question, withheld }
 
   // A call that withholds a place that doesn't exist never returns.
   claim every place in withheld { @has(place) }
@@ -236,17 +247,17 @@ pub fn Corpus.summarize(
 
   // Each choice is relevant, adds something, and scores best of those that could be chosen at its
   // turn, or ties with the best. The extract only stops when no other passage could be chosen.
-  claim every choice in result.choices { @is_relevant(relevances, choice.place) }
-  claim @all_add_something(already_read, relevances, result.choices)
-  claim @all_are_best(budget, already_read, relevances, withheld, result.choices)
-  claim @is_complete(budget, already_read, relevances, withheld, result.choices)
+  claim every choice in result.choices { @is_relevant(question, choice.place) }
+  claim @all_add_something(request, result.choices)
+  claim @all_are_best(request, result.choices)
+  claim @is_complete(request, result.choices)
 
   // A relevant passage outside the extract is under the choice that it's most strongly linked to,
   // if any.
   claim every turn, choice in result.choices {
     every place: Place {
       choice.stands_for.has(place)
-        == (@is_relevant(relevances, place)
+        == (@is_relevant(question, place)
           and not brings(result.choices, place)
           and @speaks_for(result.choices, turn, place))
     }
@@ -276,7 +287,7 @@ pub fn Corpus.summarize(
   // fits by itself.
   claim every place: Place {
     if already_read.is_empty()
-        and @is_relevant(relevances, place)
+        and @is_relevant(question, place)
         and @fits_alone(budget, place)
         and not withheld.has(place) {
       not result.choices.is_empty()
@@ -294,17 +305,16 @@ pub fn Corpus.summarize(
   // As a `require`, this would give every caller a warning that it runs a loop.
   if not withheld.all(place => @has(place)) { panic("a withheld place doesn't exist") }
 
-  var draft = Draft(budget)
-  found = @relevances(question)
-  choices = @choose(edit draft, already_read, found, withheld)
-  stands_for = @attribute(choices, draft, found)
+  Selection { draft, choices, relevances } =
+    @choose(Request { budget, already_read, question, withheld })
+  stands_for = @attribute(choices, draft, relevances)
   attributed =
     List.filled_by(choices.size, turn => Choice { ..choices[turn], stands_for: stands_for[turn] })
-  proof leaves_nothing_out(self, draft, already_read, relevances, withheld, choices, attributed)
+  proof leaves_nothing_out(self, draft, request, choices, attributed)
   proof speaks_the_same(self, choices, attributed)
   proof only_one_speaks(self, attributed)
   proof relevant_bears_on(self, question)
-  proof does_no_harm(self, budget, already_read, relevances, withheld, attributed)
+  proof does_no_harm(self, request, attributed)
   Extract { excerpts: draft.excerpts(@documents), choices: attributed, length: draft.length }
 }
 
@@ -334,8 +344,7 @@ pub proof fn withheld_words_stay_out(
 
 // Each passage's relevance, or 0 if it isn't relevant. With no question, all are fully relevant.
 fn Corpus.relevances(self, question: Question?) -> List<Relevance> {
-  claim result.size == @numbering.places.size
-  claim every number, place in @numbering.places { result[number] == @relevance(question, place) }
+  claim @are_relevances_for(result, question)
 
   asked = question else return List<Relevance>.filled(@numbering.places.size, 1.0)
   matches = asking.matches_of(@index.links(asked.tokens, 0.0), @numbering.places.size)
@@ -347,13 +356,16 @@ fn Corpus.relevances(self, question: Question?) -> List<Relevance> {
   })
 }
 
-fn Corpus.coverage_of(self, already_read: [List<Text>], relevances: [Relevance]) -> Coverage {
-  require relevances.size == @numbering.places.size
-  claim @is_coverage_of(result, already_read, relevances, [])
+// What the reader has covered before anything is chosen.
+fn Corpus.coverage_of(self, request: Request, relevances: [Relevance]) -> Coverage {
+  spec is_valid = @are_relevances_for(relevances, request.question)
+  claim if is_valid { @is_coverage_of(result, request, []) }
 
   var coverage = Coverage(@ranks, relevances)
-  for at, tokens in already_read {
-    invariant @is_coverage_of(coverage, already_read[..at], relevances, [])
+  for at, tokens in request.already_read {
+    invariant if is_valid {
+      @is_coverage_of(coverage, Request { ..request, already_read: request.already_read[..at] }, [])
+    }
 
     links = @index.links(tokens, @options.link_threshold())
     prove @are_links(links, tokens)
@@ -363,30 +375,25 @@ fn Corpus.coverage_of(self, already_read: [List<Text>], relevances: [Relevance])
   coverage
 }
 
-// Fills an empty draft, and returns the choices that it took.
-fn Corpus.choose(
-  self,
-  edit draft: Draft,
-  already_read: [List<Text>],
-  relevances: [Relevance],
-  withheld: [Place],
-) -> List<Choice> {
-  proved require draft.is_sound(@documents) and every place: Place { not draft.has(place) }
-  require relevances.size == @numbering.places.size, withheld.all(place => @has(place))
-  claim draft.budget == old draft.budget and draft.is_sound(@documents)
-  claim every place: Place { draft.has(place) == brings(result, place) }
-  claim every place in withheld { not draft.has(place) }
-  claim every choice in result { @has(choice.place) }
-  claim @avoids_repeats(result) and @has_exact_context(result)
-  claim every choice in result { @is_relevant(relevances, choice.place) }
-  claim @all_add_something(already_read, relevances, result)
-  claim @all_are_best(draft.budget, already_read, relevances, withheld, result)
+// Offers the best passage to a draft, again and again, until none is left that adds something.
+fn Corpus.choose(self, request: Request) -> Selection {
+  require request.withheld.all(place => @has(place))
+  claim @are_relevances_for(result.relevances, request.question)
+  claim result.draft.budget == request.budget and result.draft.is_sound(@documents)
+  claim every place: Place { result.draft.has(place) == brings(result.choices, place) }
+  claim every place in request.withheld { not result.draft.has(place) }
+  claim @avoids_repeats(result.choices) and @has_exact_context(result.choices)
+  claim every choice in result.choices { @is_relevant(request.question, choice.place) }
+  claim @all_add_something(request, result.choices)
+  claim @all_are_best(request, result.choices)
   claim every place in @numbering.places {
-    @is_settled(draft, already_read, relevances, withheld, result, place)
+    @is_settled(result.draft, request, result.choices, place)
   }
 
-  var candidates = Candidates(relevances, withholding.blocked(@documents, @numbering, withheld))
-  var coverage = @coverage_of(already_read, relevances), choices = List<Choice>()
+  relevances = @relevances(request.question)
+  blocked = withholding.blocked(@documents, @numbering, request.withheld)
+  var candidates = Candidates(relevances, blocked), coverage = @coverage_of(request, relevances)
+  var draft = Draft(request.budget), choices = List<Choice>()
   while candidates.take_best(coverage, @links) is some(best) {
     invariant @avoids_repeats(choices)
     invariant @has_exact_context(choices)
@@ -395,7 +402,7 @@ fn Corpus.choose(
     invariant every each: Place { draft.has(each) == brings(choices, each) }
 
     // So does the coverage.
-    invariant @is_coverage_of(coverage, already_read, relevances, choices)
+    invariant @is_coverage_of(coverage, request, choices)
 
     // No stored score is too low, so a better passage can't be hidden further down the heap.
     invariant candidates.has_bounds(coverage, @links)
@@ -407,36 +414,31 @@ fn Corpus.choose(
 
     // No candidate is withheld or would bring in a passage that is, so none gets into the draft.
     invariant every number, each in @numbering.places {
-      if candidates.has(number) { not is_blocked(@documents, withheld, each) }
+      if candidates.has(number) { not is_blocked(@documents, request.withheld, each) }
     }
 
-    invariant every each in withheld { not draft.has(each) }
+    invariant every each in request.withheld { not draft.has(each) }
 
     // A passage only stops being a candidate for a reason that lasts.
     invariant every number, each in @numbering.places {
-      candidates.has(number)
-        or @is_settled(draft, already_read, relevances, withheld, choices, each)
+      candidates.has(number) or @is_settled(draft, request, choices, each)
     }
 
     place = @numbering.places[best]
     spec earlier_draft = draft
     spec earlier_coverage = coverage
-    proof beats_the_rest(self, draft, coverage, already_read, relevances, withheld, choices, best)
+    proof beats_the_rest(self, draft, coverage, request, choices, best)
 
     // A passage that's refused now would be refused later too, since the draft only grows.
     context = draft.offer(@documents, place, @near_duplicates(place)) else continue
     choice = Choice { place, context }
     @cover(edit coverage, context + [place])
-    proof covers_one_more(
-      self, earlier_coverage, coverage, already_read, relevances, choices, choice,
-    )
-    proof all_stay_settled(
-      self, earlier_draft, draft, already_read, relevances, withheld, choices, choice,
-    )
+    proof covers_one_more(self, earlier_coverage, coverage, request, choices, choice)
+    proof all_stay_settled(self, earlier_draft, draft, request, choices, choice)
     choices.push(choice)
   }
 
-  choices
+  Selection { draft, choices, relevances }
 }
 
 // Records that the reader will see these passages.
@@ -460,7 +462,8 @@ fn Corpus.attribute(
   claim every turn, places in result {
     every place: Place {
       places.has(place)
-        == (@is_relevant(relevances, place)
+        == (@numbering.places.find(place) is some(number)
+          and relevances[number] > 0.0
           and not draft.has(place)
           and @speaks_for(choices, turn, place))
     }
@@ -475,9 +478,7 @@ fn Corpus.attribute(
   prove every turn, numbers in groups {
     every number, place in @numbering.places {
       numbers.has(number)
-        == (@is_relevant(relevances, place)
-          and not draft.has(place)
-          and @speaks_for(choices, turn, place))
+        == (relevances[number] > 0.0 and not draft.has(place) and @speaks_for(choices, turn, place))
     }
   } by {
     nearest_choice_speaks(self, choices, links, turn, number)

@@ -85,24 +85,22 @@ spec fn Corpus.relevance(self, question: Question?, place: Place) -> F32 {
   if relevance >= asked.least_relevance { relevance } else { 0.0 }
 }
 
-// Whether the passage is relevant, going by a list that has each one's `relevance`.
-spec fn Corpus.is_relevant(self, relevances: [Relevance], place: Place) -> Bool {
-  opaque
+spec fn Corpus.is_relevant(self, question: Question?, place: Place) -> Bool {
+  @has(place) and @relevance(question, place) > 0.0
+}
 
-  claim every number, each in @numbering.places {
-    if each == place {
-      result == (number < relevances.size and relevances[number] > 0.0)
-    }
+// The list has each passage's relevance.
+spec fn Corpus.are_relevances_for(self, relevances: [Relevance], question: Question?) -> Bool {
+  relevances.size == @numbering.places.size and every number, place in @numbering.places {
+    relevances[number] == @relevance(question, place)
   }
-
-  number = @numbering.places.find(place) else return false
-  number < relevances.size and relevances[number] > 0.0
 }
 
 // Each passage is worth its rank times its relevance.
-spec fn Corpus.are_worths_for(self, worths: [Worth], relevances: [Relevance]) -> Bool {
-  worths.size == relevances.size == @ranks.size
-    and every number, worth in worths { worth == @ranks[number] * F64(relevances[number]) }
+spec fn Corpus.are_worths_for(self, worths: [Worth], question: Question?) -> Bool {
+  worths.size == @numbering.places.size and every number, place in @numbering.places {
+    worths[number] == @ranks[number] * F64(@relevance(question, place))
+  }
 }
 
 // Whether one of these choices puts the passage in the extract, as itself or as its context.
@@ -167,17 +165,16 @@ spec fn Corpus.is_covered(
 spec fn Corpus.is_coverage_of(
   self,
   coverage: Coverage,
-  already_read: [List<Text>],
-  relevances: [Relevance],
+  request: Request,
   choices: [Choice],
 ) -> Bool {
-  @are_worths_for(coverage.worths, relevances)
+  @are_worths_for(coverage.worths, request.question)
     and coverage.levels.size == @numbering.places.size
     and every number, place in @numbering.places {
       level = coverage.levels[number]
-      if @is_relevant(relevances, place) {
-        @is_covered(already_read, choices, place, level)
-          and already_read.all(tokens => @strength(tokens, place) <= level)
+      if @is_relevant(request.question, place) {
+        @is_covered(request.already_read, choices, place, level)
+          and request.already_read.all(tokens => @strength(tokens, place) <= level)
           and every other: Place {
             if brings(choices, other) { @strength(tokens_at(@documents, other), place) <= level }
           }
@@ -189,18 +186,12 @@ spec fn Corpus.is_coverage_of(
 
 // Some relevant passage is more strongly linked to this one than to anything that was read or
 // brought in.
-spec fn Corpus.adds_something(
-  self,
-  already_read: [List<Text>],
-  relevances: [Relevance],
-  choices: [Choice],
-  place: Place,
-) -> Bool {
+spec fn Corpus.adds_something(self, request: Request, choices: [Choice], place: Place) -> Bool {
   opaque
   any other in @numbering.places {
-    @is_relevant(relevances, other)
+    @is_relevant(request.question, other)
       and not @is_covered(
-        already_read,
+        request.already_read,
         choices,
         other,
         @strength(tokens_at(@documents, place), other),
@@ -208,105 +199,59 @@ spec fn Corpus.adds_something(
   }
 }
 
-spec fn Corpus.all_add_something(
-  self,
-  already_read: [List<Text>],
-  relevances: [Relevance],
-  choices: [Choice],
-) -> Bool {
-  every turn, choice in choices {
-    @adds_something(already_read, relevances, choices[..turn], choice.place)
-  }
+spec fn Corpus.all_add_something(self, request: Request, choices: [Choice]) -> Bool {
+  every turn, choice in choices { @adds_something(request, choices[..turn], choice.place) }
 }
 
-spec fn Corpus.all_are_best(
-  self,
-  budget: Size,
-  already_read: [List<Text>],
-  relevances: [Relevance],
-  withheld: [Place],
-  choices: [Choice],
-) -> Bool {
-  every turn, choice in choices {
-    @is_best(budget, already_read, relevances, withheld, choices[..turn], choice.place)
-  }
+spec fn Corpus.all_are_best(self, request: Request, choices: [Choice]) -> Bool {
+  every turn, choice in choices { @is_best(request, choices[..turn], choice.place) }
 }
 
 // Of the passages that could be chosen next, each earlier one scores less than this one, and none
 // scores more by over one part in a million. Only one coverage meets `is_coverage_of`, so the `any`
 // just names it.
-spec fn Corpus.is_best(
-  self,
-  budget: Size,
-  already_read: [List<Text>],
-  relevances: [Relevance],
-  withheld: [Place],
-  choices: [Choice],
-  place: Place,
-) -> Bool {
+spec fn Corpus.is_best(self, request: Request, choices: [Choice], place: Place) -> Bool {
   opaque
   own = @numbering.places.find(place) else return false
   any coverage: Coverage {
-    @is_coverage_of(coverage, already_read, relevances, choices)
-      and @wins(coverage, budget, already_read, relevances, withheld, choices, own)
+    @is_coverage_of(coverage, request, choices) and @wins(coverage, request, choices, own)
   }
 }
 
 spec fn Corpus.wins(
   self,
   coverage: Coverage,
-  budget: Size,
-  already_read: [List<Text>],
-  relevances: [Relevance],
-  withheld: [Place],
+  request: Request,
   choices: [Choice],
   own: Int,
 ) -> Bool {
   0 <= own < @links.size and every number, rival in @numbering.places {
-    if not brings(choices, rival)
-        and @could_choose(budget, already_read, relevances, withheld, choices, rival) {
+    if not brings(choices, rival) and @could_choose(request, choices, rival) {
       prevails(own, coverage.score(@links[own]), number, coverage.score(@links[number]))
     }
   }
 }
 
 // No passage outside the extract could be chosen next.
-spec fn Corpus.is_complete(
-  self,
-  budget: Size,
-  already_read: [List<Text>],
-  relevances: [Relevance],
-  withheld: [Place],
-  choices: [Choice],
-) -> Bool {
+spec fn Corpus.is_complete(self, request: Request, choices: [Choice]) -> Bool {
   every place: Place {
-    if @has(place) and not brings(choices, place) {
-      not @could_choose(budget, already_read, relevances, withheld, choices, place)
-    }
+    if @has(place) and not brings(choices, place) { not @could_choose(request, choices, place) }
   }
 }
 
 // With this passage and all that it depends on, the extract would be within the budget and have
 // nothing that's too similar to it. None of them is withheld. And the passage is relevant, and
 // would add something.
-spec fn Corpus.could_choose(
-  self,
-  budget: Size,
-  already_read: [List<Text>],
-  relevances: [Relevance],
-  withheld: [Place],
-  choices: [Choice],
-  place: Place,
-) -> Bool {
+spec fn Corpus.could_choose(self, request: Request, choices: [Choice], place: Place) -> Bool {
   larger = @numbering.places.filter(each => {
     brings(choices, each) or each == place or needs(@documents, place, each)
   })
 
-  total_length(@documents, larger) <= budget
+  total_length(@documents, larger) <= request.budget
     and not larger.any(other => @is_too_similar(place, other))
-    and not is_blocked(@documents, withheld, place)
-    and @is_relevant(relevances, place)
-    and @adds_something(already_read, relevances, choices, place)
+    and not is_blocked(@documents, request.withheld, place)
+    and @is_relevant(request.question, place)
+    and @adds_something(request, choices, place)
 }
 
 // The passage has a token that isn't ignored, and its tokens aren't just those of one that was read

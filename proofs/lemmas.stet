@@ -26,9 +26,7 @@ proof fn nearest_choice_speaks(
 spec fn Corpus.is_settled(
   self,
   draft: Draft,
-  already_read: [List<Text>],
-  relevances: [Relevance],
-  withheld: [Place],
+  request: Request,
   choices: [Choice],
   place: Place,
 ) -> Bool {
@@ -37,27 +35,26 @@ spec fn Corpus.is_settled(
     or (any other: Place {
       @is_too_similar(place, other) and (draft.has(other) or needs(@documents, place, other))
     })
-    or is_blocked(@documents, withheld, place)
-    or not @is_relevant(relevances, place)
-    or not @adds_something(already_read, relevances, choices, place)
+    or is_blocked(@documents, request.withheld, place)
+    or not @is_relevant(request.question, place)
+    or not @adds_something(request, choices, place)
 }
 
 // The test that drops a candidate is the one that `adds_something` describes.
 proof fn covered_adds_nothing(
   corpus: Corpus,
   coverage: Coverage,
-  already_read: [List<Text>],
-  relevances: [Relevance],
+  request: Request,
   choices: [Choice],
   number: Int,
 ) {
-  about corpus.is_coverage_of(coverage, already_read, relevances, choices), corpus.links[number]
+  about corpus.is_coverage_of(coverage, request, choices), corpus.links[number]
 
-  require corpus.is_coverage_of(coverage, already_read, relevances, choices),
+  require corpus.is_coverage_of(coverage, request, choices),
     0 <= number < corpus.numbering.places.size
 
   claim coverage.covers(corpus.links[number])
-    != corpus.adds_something(already_read, relevances, choices, corpus.numbering.places[number])
+    != corpus.adds_something(request, choices, corpus.numbering.places[number])
 
   prove corpus.are_links(
     corpus.links[number],
@@ -84,14 +81,13 @@ proof fn covers_one_more(
   corpus: Corpus,
   before: Coverage,
   after: Coverage,
-  already_read: [List<Text>],
-  relevances: [Relevance],
+  request: Request,
   earlier: [Choice],
   choice: Choice,
 ) {
-  require corpus.is_coverage_of(before, already_read, relevances, earlier)
+  require corpus.is_coverage_of(before, request, earlier)
   require corpus.is_raised_by(before, after, choice.context + [choice.place])
-  claim corpus.is_coverage_of(after, already_read, relevances, earlier + [choice])
+  claim corpus.is_coverage_of(after, request, earlier + [choice])
   claim every row in corpus.links { after.score(row) <= before.score(row) } by {
     scores_only_fall(before, after, row)
   }
@@ -107,9 +103,7 @@ proof fn all_stay_settled(
   corpus: Corpus,
   before: Draft,
   after: Draft,
-  already_read: [List<Text>],
-  relevances: [Relevance],
-  withheld: [Place],
+  request: Request,
   earlier: [Choice],
   choice: Choice,
 ) {
@@ -119,8 +113,8 @@ proof fn all_stay_settled(
     }
 
   claim every place in corpus.numbering.places {
-    if corpus.is_settled(before, already_read, relevances, withheld, earlier, place) {
-      corpus.is_settled(after, already_read, relevances, withheld, earlier + [choice], place)
+    if corpus.is_settled(before, request, earlier, place) {
+      corpus.is_settled(after, request, earlier + [choice], place)
     }
   }
 
@@ -130,26 +124,16 @@ proof fn all_stay_settled(
 }
 
 // What a passage adds depends only on which passages are in.
-proof fn adds_the_same(
-  corpus: Corpus,
-  already_read: [List<Text>],
-  relevances: [Relevance],
-  a: [Choice],
-  b: [Choice],
-  place: Place,
-) {
+proof fn adds_the_same(corpus: Corpus, request: Request, a: [Choice], b: [Choice], place: Place) {
   require every each: Place { brings(a, each) == brings(b, each) }
-  claim corpus.adds_something(already_read, relevances, a, place)
-    == corpus.adds_something(already_read, relevances, b, place)
+  claim corpus.adds_something(request, a, place) == corpus.adds_something(request, b, place)
 }
 
 // The loop's reasons for passing over a passage are the rules' reasons.
 proof fn settled_is_not_chosen(
   corpus: Corpus,
   draft: Draft,
-  already_read: [List<Text>],
-  relevances: [Relevance],
-  withheld: [Place],
+  request: Request,
   choices: [Choice],
   place: Place,
 ) {
@@ -158,10 +142,10 @@ proof fn settled_is_not_chosen(
     if draft.has(each) { corpus.has(each) }
   }
 
-  require corpus.has(place),
-    corpus.is_settled(draft, already_read, relevances, withheld, choices, place)
-  claim draft.has(place)
-    or not corpus.could_choose(draft.budget, already_read, relevances, withheld, choices, place)
+  require draft.budget == request.budget,
+    corpus.has(place),
+    corpus.is_settled(draft, request, choices, place)
+  claim draft.has(place) or not corpus.could_choose(request, choices, place)
 
   larger = corpus.numbering.places.filter(each => {
     brings(choices, each) or each == place or needs(corpus.documents, place, each)
@@ -173,31 +157,19 @@ proof fn settled_is_not_chosen(
 }
 
 // A copy has the same links as its original, and a blank passage has none.
-proof fn what_adds_is_new(
-  corpus: Corpus,
-  already_read: [List<Text>],
-  relevances: [Relevance],
-  choices: [Choice],
-  place: Place,
-) {
-  claim if corpus.adds_something(already_read, relevances, choices, place) {
-    corpus.is_new(already_read, choices, place)
+proof fn what_adds_is_new(corpus: Corpus, request: Request, choices: [Choice], place: Place) {
+  claim if corpus.adds_something(request, choices, place) {
+    corpus.is_new(request.already_read, choices, place)
   }
 }
 
 // A passage that fits alone could be the first choice, since it covers itself.
-proof fn could_open_with(
-  corpus: Corpus,
-  budget: Size,
-  already_read: [List<Text>],
-  relevances: [Relevance],
-  withheld: [Place],
-  choices: [Choice],
-  place: Place,
-) {
-  require already_read.is_empty(), choices.is_empty(), corpus.fits_alone(budget, place)
-  require corpus.is_relevant(relevances, place), not withheld.has(place)
-  claim corpus.could_choose(budget, already_read, relevances, withheld, choices, place)
+proof fn could_open_with(corpus: Corpus, request: Request, choices: [Choice], place: Place) {
+  require request.already_read.is_empty(),
+    choices.is_empty(),
+    corpus.fits_alone(request.budget, place)
+  require corpus.is_relevant(request.question, place), not request.withheld.has(place)
+  claim corpus.could_choose(request, choices, place)
 
   larger = corpus.numbering.places.filter(each => {
     brings(choices, each) or each == place or needs(corpus.documents, place, each)
@@ -206,7 +178,7 @@ proof fn could_open_with(
   passages.part_is_no_longer(corpus.documents, larger, [place])
   prove corpus.strength(tokens_at(corpus.documents, place), place) == 1.0
   prove not corpus.is_covered(
-    already_read,
+    request.already_read,
     choices,
     place,
     corpus.strength(tokens_at(corpus.documents, place), place),
@@ -256,13 +228,11 @@ proof fn only_one_speaks(corpus: Corpus, choices: [Choice]) {
 proof fn leaves_nothing_out(
   corpus: Corpus,
   draft: Draft,
-  already_read: [List<Text>],
-  relevances: [Relevance],
-  withheld: [Place],
+  request: Request,
   bare: [Choice],
   attributed: [Choice],
 ) {
-  require bare.size == attributed.size
+  require bare.size == attributed.size, draft.budget == request.budget
   require every turn, choice in bare {
     choice.place == attributed[turn].place and choice.context == attributed[turn].context
   }
@@ -272,80 +242,51 @@ proof fn leaves_nothing_out(
     if draft.has(place) { corpus.has(place) }
   }
 
-  require corpus.all_add_something(already_read, relevances, bare)
-  require every place in corpus.numbering.places {
-    corpus.is_settled(draft, already_read, relevances, withheld, bare, place)
-  }
+  require corpus.all_add_something(request, bare)
+  require every place in corpus.numbering.places { corpus.is_settled(draft, request, bare, place) }
 
-  require corpus.all_are_best(draft.budget, already_read, relevances, withheld, bare)
-  claim corpus.all_add_something(already_read, relevances, attributed)
-  claim corpus.all_are_best(draft.budget, already_read, relevances, withheld, attributed)
-  claim corpus.is_complete(draft.budget, already_read, relevances, withheld, attributed)
+  require corpus.all_are_best(request, bare)
+  claim corpus.all_add_something(request, attributed)
+  claim corpus.all_are_best(request, attributed)
+  claim corpus.is_complete(request, attributed)
 
   prove every turn, choice in attributed {
-    corpus.is_best(
-      draft.budget,
-      already_read,
-      relevances,
-      withheld,
-      attributed[..turn],
-      choice.place,
-    )
+    corpus.is_best(request, attributed[..turn], choice.place)
   } by {
-    best_is_the_same(
-      corpus,
-      draft.budget,
-      already_read,
-      relevances,
-      withheld,
-      bare[..turn],
-      attributed[..turn],
-      choice.place,
-    )
+    best_is_the_same(corpus, request, bare[..turn], attributed[..turn], choice.place)
   }
 
   prove every turn, choice in attributed {
-    corpus.adds_something(already_read, relevances, attributed[..turn], choice.place)
+    corpus.adds_something(request, attributed[..turn], choice.place)
   } by {
-    adds_the_same(corpus, already_read, relevances, bare[..turn], attributed[..turn], choice.place)
+    adds_the_same(corpus, request, bare[..turn], attributed[..turn], choice.place)
   }
 
   prove every place in corpus.numbering.places {
-    brings(attributed, place)
-      or not corpus.could_choose(
-        draft.budget, already_read, relevances, withheld, attributed, place,
-      )
+    brings(attributed, place) or not corpus.could_choose(request, attributed, place)
   } by {
-    adds_the_same(corpus, already_read, relevances, bare, attributed, place)
-    settled_is_not_chosen(corpus, draft, already_read, relevances, withheld, attributed, place)
+    adds_the_same(corpus, request, bare, attributed, place)
+    settled_is_not_chosen(corpus, draft, request, attributed, place)
   }
 }
 
-proof fn does_no_harm(
-  corpus: Corpus,
-  budget: Size,
-  already_read: [List<Text>],
-  relevances: [Relevance],
-  withheld: [Place],
-  choices: [Choice],
-) {
-  require corpus.all_add_something(already_read, relevances, choices),
-    corpus.is_complete(budget, already_read, relevances, withheld, choices)
+proof fn does_no_harm(corpus: Corpus, request: Request, choices: [Choice]) {
+  require corpus.all_add_something(request, choices), corpus.is_complete(request, choices)
   claim every turn, choice in choices {
-    corpus.is_new(already_read, choices[..turn], choice.place)
+    corpus.is_new(request.already_read, choices[..turn], choice.place)
   } by {
-    what_adds_is_new(corpus, already_read, relevances, choices[..turn], choice.place)
+    what_adds_is_new(corpus, request, choices[..turn], choice.place)
   }
 
   claim every place: Place {
-    if already_read.is_empty()
-        and corpus.is_relevant(relevances, place)
-        and corpus.fits_alone(budget, place)
-        and not withheld.has(place) {
+    if request.already_read.is_empty()
+        and corpus.is_relevant(request.question, place)
+        and corpus.fits_alone(request.budget, place)
+        and not request.withheld.has(place) {
       not choices.is_empty()
     }
   } by {
-    could_open_with(corpus, budget, already_read, relevances, withheld, choices, place)
+    could_open_with(corpus, request, choices, place)
   }
 }
 
@@ -354,21 +295,20 @@ proof fn beats_the_rest(
   corpus: Corpus,
   draft: Draft,
   coverage: Coverage,
-  already_read: [List<Text>],
-  relevances: [Relevance],
-  withheld: [Place],
+  request: Request,
   choices: [Choice],
   best: Int,
 ) {
-  require 0 <= best < corpus.links.size,
-    corpus.is_coverage_of(coverage, already_read, relevances, choices)
+  require draft.budget == request.budget,
+    0 <= best < corpus.links.size,
+    corpus.is_coverage_of(coverage, request, choices)
   require every place: Place { draft.has(place) == brings(choices, place) }
   require every place: Place {
     if draft.has(place) { corpus.has(place) }
   }
 
   require every number, rival in corpus.numbering.places {
-    corpus.is_settled(draft, already_read, relevances, withheld, choices, rival)
+    corpus.is_settled(draft, request, choices, rival)
       or prevails(
         best,
         coverage.score(corpus.links[best]),
@@ -377,53 +317,38 @@ proof fn beats_the_rest(
       )
   }
 
-  claim corpus.is_best(
-    draft.budget,
-    already_read,
-    relevances,
-    withheld,
-    choices,
-    corpus.numbering.places[best],
-  )
+  claim corpus.is_best(request, choices, corpus.numbering.places[best])
 
   prove every rival in corpus.numbering.places {
-    if corpus.is_settled(draft, already_read, relevances, withheld, choices, rival) {
-      draft.has(rival)
-        or not corpus.could_choose(draft.budget, already_read, relevances, withheld, choices, rival)
+    if corpus.is_settled(draft, request, choices, rival) {
+      draft.has(rival) or not corpus.could_choose(request, choices, rival)
     }
   } by {
-    settled_is_not_chosen(corpus, draft, already_read, relevances, withheld, choices, rival)
+    settled_is_not_chosen(corpus, draft, request, choices, rival)
   }
 
-  prove corpus.wins(coverage, draft.budget, already_read, relevances, withheld, choices, best)
+  prove corpus.wins(coverage, request, choices, best)
 }
 
 // Which passage is best depends only on which passages are in.
 proof fn best_is_the_same(
   corpus: Corpus,
-  budget: Size,
-  already_read: [List<Text>],
-  relevances: [Relevance],
-  withheld: [Place],
+  request: Request,
   a: [Choice],
   b: [Choice],
   place: Place,
 ) {
   require every each: Place { brings(a, each) == brings(b, each) }
-  claim if corpus.is_best(budget, already_read, relevances, withheld, a, place) {
-    corpus.is_best(budget, already_read, relevances, withheld, b, place)
-  }
+  claim if corpus.is_best(request, a, place) { corpus.is_best(request, b, place) }
 
   prove every rival in corpus.numbering.places {
-    corpus.could_choose(budget, already_read, relevances, withheld, a, rival)
-      == corpus.could_choose(budget, already_read, relevances, withheld, b, rival)
+    corpus.could_choose(request, a, rival) == corpus.could_choose(request, b, rival)
   } by {
-    adds_the_same(corpus, already_read, relevances, a, b, rival)
+    adds_the_same(corpus, request, a, b, rival)
   }
 
   prove every coverage: Coverage {
-    corpus.is_coverage_of(coverage, already_read, relevances, a)
-      == corpus.is_coverage_of(coverage, already_read, relevances, b)
+    corpus.is_coverage_of(coverage, request, a) == corpus.is_coverage_of(coverage, request, b)
   }
 }
 
