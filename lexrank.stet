@@ -72,8 +72,12 @@ data Request {
   withheld: [Place],
 }
 
-// What was chosen for a request, and each passage's relevance to it.
-data Selection { draft: Draft, choices: List<Choice>, relevances: List<Relevance> }
+// A passage that was chosen, and the context that it brought in. It only becomes a `Choice` once
+// all are picked, since a later pick can take over what it would have stood for.
+data Pick { place: Place, context: List<Place> }
+
+// What was picked for a request, and each passage's relevance to it.
+data Selection { draft: Draft, picks: List<Pick>, relevances: List<Relevance> }
 
 // Near-duplicates are found by their links, so they have to be linked.
 fn Options.link_threshold(self) -> Similarity { min(@linked, @too_similar) }
@@ -208,6 +212,7 @@ pub fn Corpus.summarize(
   withheld: [Place] = [],
 ) -> Extract {
   spec request = Request { budget, already_read, question, withheld }
+  spec picks = picks_of(result.choices)
 
   // A call that withholds a place that doesn't exist never returns.
   claim every place in withheld { @has(place) }
@@ -237,20 +242,20 @@ pub fn Corpus.summarize(
 
   // The choices account for the whole extract, and none is too similar to what was in by its turn.
   claim every place: Place {
-    result.excerpts.any(excerpt => excerpt.place == place) == brings(result.choices, place)
+    result.excerpts.any(excerpt => excerpt.place == place) == brings(picks, place)
   }
 
-  claim @avoids_repeats(result.choices)
+  claim @avoids_repeats(picks)
 
   // Nothing comes in as context unless its choice depends on it.
-  claim @has_exact_context(result.choices)
+  claim @has_exact_context(picks)
 
   // Each choice is relevant, adds something, and scores best of those that could be chosen at its
   // turn, or ties with the best. The extract only stops when no other passage could be chosen.
   claim every choice in result.choices { @is_relevant(question, choice.place) }
-  claim @all_add_something(request, result.choices)
-  claim @all_are_best(request, result.choices)
-  claim @is_complete(request, result.choices)
+  claim @all_add_something(request, picks)
+  claim @all_are_best(request, picks)
+  claim @is_complete(request, picks)
 
   // A relevant passage outside the extract is under the choice that it's most strongly linked to,
   // if any.
@@ -258,8 +263,8 @@ pub fn Corpus.summarize(
     every place: Place {
       choice.stands_for.has(place)
         == (@is_relevant(question, place)
-          and not brings(result.choices, place)
-          and @speaks_for(result.choices, turn, place))
+          and not brings(picks, place)
+          and @speaks_for(picks, turn, place))
     }
   }
 
@@ -269,9 +274,7 @@ pub fn Corpus.summarize(
 
   // No choice is a passage with no tokens, or with only tokens that weigh 0, and none repeats word
   // for word what the reader has seen.
-  claim every turn, choice in result.choices {
-    @is_new(already_read, result.choices[..turn], choice.place)
-  }
+  claim every turn, choice in result.choices { @is_new(already_read, picks[..turn], choice.place) }
 
   // Nothing that's withheld is reprinted, as a choice or as context.
   claim every excerpt in result.excerpts { not withheld.has(excerpt.place) }
@@ -305,17 +308,15 @@ pub fn Corpus.summarize(
   // As a `require`, this would give every caller a warning that it runs a loop.
   if not withheld.all(place => @has(place)) { panic("a withheld place doesn't exist") }
 
-  Selection { draft, choices, relevances } =
-    @choose(Request { budget, already_read, question, withheld })
-  stands_for = @attribute(choices, draft, relevances)
-  attributed =
-    List.filled_by(choices.size, turn => Choice { ..choices[turn], stands_for: stands_for[turn] })
-  proof leaves_nothing_out(self, draft, request, choices, attributed)
-  proof speaks_the_same(self, choices, attributed)
-  proof only_one_speaks(self, attributed)
+  selection = @choose(Request { budget, already_read, question, withheld })
+  proof only_one_speaks(self, selection.picks)
   proof relevant_bears_on(self, question)
-  proof does_no_harm(self, request, attributed)
-  Extract { excerpts: draft.excerpts(@documents), choices: attributed, length: draft.length }
+  proof does_no_harm(self, request, selection.picks)
+  Extract {
+    excerpts: selection.draft.excerpts(@documents),
+    choices: @attribute(selection),
+    length: selection.draft.length,
+  }
 }
 
 // Once a passage is withheld with its copies, no excerpt has its text or all its tokens in a row,
@@ -359,12 +360,12 @@ fn Corpus.relevances(self, question: Question?) -> List<Relevance> {
 // What the reader has covered before anything is chosen.
 fn Corpus.coverage_of(self, request: Request, relevances: [Relevance]) -> Coverage {
   spec is_valid = @are_relevances_for(relevances, request.question)
-  claim if is_valid { @is_coverage_of(result, request, []) }
+  claim if is_valid { @is_coverage_of(request, [], result) }
 
   var coverage = Coverage(@ranks, relevances)
   for at, tokens in request.already_read {
     invariant if is_valid {
-      @is_coverage_of(coverage, Request { ..request, already_read: request.already_read[..at] }, [])
+      @is_coverage_of(Request { ..request, already_read: request.already_read[..at] }, [], coverage)
     }
 
     links = @index.links(tokens, @options.link_threshold())
@@ -380,29 +381,27 @@ fn Corpus.choose(self, request: Request) -> Selection {
   require request.withheld.all(place => @has(place))
   claim @are_relevances_for(result.relevances, request.question)
   claim result.draft.budget == request.budget and result.draft.is_sound(@documents)
-  claim every place: Place { result.draft.has(place) == brings(result.choices, place) }
+  claim every place: Place { result.draft.has(place) == brings(result.picks, place) }
   claim every place in request.withheld { not result.draft.has(place) }
-  claim @avoids_repeats(result.choices) and @has_exact_context(result.choices)
-  claim every choice in result.choices { @is_relevant(request.question, choice.place) }
-  claim @all_add_something(request, result.choices)
-  claim @all_are_best(request, result.choices)
-  claim every place in @numbering.places {
-    @is_settled(result.draft, request, result.choices, place)
-  }
+  claim @avoids_repeats(result.picks) and @has_exact_context(result.picks)
+  claim every pick in result.picks { @is_relevant(request.question, pick.place) }
+  claim @all_add_something(request, result.picks)
+  claim @all_are_best(request, result.picks)
+  claim @is_complete(request, result.picks)
 
   relevances = @relevances(request.question)
   blocked = withholding.blocked(@documents, @numbering, request.withheld)
   var candidates = Candidates(relevances, blocked), coverage = @coverage_of(request, relevances)
-  var draft = Draft(request.budget), choices = List<Choice>()
+  var draft = Draft(request.budget), picks = List<Pick>()
   while candidates.take_best(coverage, @links) is some(best) {
-    invariant @avoids_repeats(choices)
-    invariant @has_exact_context(choices)
+    invariant @avoids_repeats(picks)
+    invariant @has_exact_context(picks)
 
-    // The draft keeps up with the choices.
-    invariant every each: Place { draft.has(each) == brings(choices, each) }
+    // The draft keeps up with the picks.
+    invariant every each: Place { draft.has(each) == brings(picks, each) }
 
     // So does the coverage.
-    invariant @is_coverage_of(coverage, request, choices)
+    invariant @is_coverage_of(request, picks, coverage)
 
     // No stored score is too low, so a better passage can't be hidden further down the heap.
     invariant candidates.has_bounds(coverage, @links)
@@ -421,24 +420,25 @@ fn Corpus.choose(self, request: Request) -> Selection {
 
     // A passage only stops being a candidate for a reason that lasts.
     invariant every number, each in @numbering.places {
-      candidates.has(number) or @is_settled(draft, request, choices, each)
+      candidates.has(number) or @is_settled(request, picks, draft, each)
     }
 
     place = @numbering.places[best]
     spec earlier_draft = draft
     spec earlier_coverage = coverage
-    proof beats_the_rest(self, draft, coverage, request, choices, best)
+    proof beats_the_rest(self, request, picks, draft, coverage, best)
 
     // A passage that's refused now would be refused later too, since the draft only grows.
     context = draft.offer(@documents, place, @near_duplicates(place)) else continue
-    choice = Choice { place, context }
+    pick = Pick { place, context }
     @cover(edit coverage, context + [place])
-    proof covers_one_more(self, earlier_coverage, coverage, request, choices, choice)
-    proof all_stay_settled(self, earlier_draft, draft, request, choices, choice)
-    choices.push(choice)
+    proof covers_one_more(self, request, picks, pick, earlier_coverage, coverage)
+    proof all_stay_settled(self, request, picks, pick, earlier_draft, draft)
+    picks.push(pick)
   }
 
-  Selection { draft, choices, relevances }
+  proof settled_is_complete(self, request, picks, draft)
+  Selection { draft, picks, relevances }
 }
 
 // Records that the reader will see these passages.
@@ -450,26 +450,26 @@ fn Corpus.cover(self, edit coverage: Coverage, places: [Place]) {
   for place in places { coverage.add(@links_of(place)) }
 }
 
-// Returns the passages that each choice stands for.
-fn Corpus.attribute(
-  self,
-  choices: [Choice],
-  draft: Draft,
-  relevances: [Relevance],
-) -> List<List<Place>> {
-  require choices.all(choice => @has(choice.place)), relevances.size == @numbering.places.size
-  claim result.size == choices.size and every places in result { in_source_order(places) }
-  claim every turn, places in result {
-    every place: Place {
-      places.has(place)
-        == (@numbering.places.find(place) is some(number)
-          and relevances[number] > 0.0
-          and not draft.has(place)
-          and @speaks_for(choices, turn, place))
+// Makes each pick a choice, by finding the passages that it stands for.
+fn Corpus.attribute(self, selection: Selection) -> List<Choice> {
+  require selection.picks.all(pick => @has(pick.place)),
+    selection.relevances.size == @numbering.places.size
+  claim identical(picks_of(result), selection.picks)
+  claim every choice in result {
+    in_source_order(choice.stands_for) and choice.stands_for.all(place => @has(place))
+  }
+
+  claim every turn, choice in result {
+    every number, place in @numbering.places {
+      choice.stands_for.has(place)
+        == (selection.relevances[number] > 0.0
+          and not selection.draft.has(place)
+          and @speaks_for(selection.picks, turn, place))
     }
   }
 
-  links = choices.map(choice => @links_of(choice.place))
+  Selection { draft, picks, relevances } = selection
+  links = picks.map(pick => @links_of(pick.place))
   is_skipped = List.filled_by(relevances.size, number => {
     relevances[number] == 0.0 or draft.has(@numbering.places[number])
   })
@@ -478,13 +478,17 @@ fn Corpus.attribute(
   prove every turn, numbers in groups {
     every number, place in @numbering.places {
       numbers.has(number)
-        == (relevances[number] > 0.0 and not draft.has(place) and @speaks_for(choices, turn, place))
+        == (relevances[number] > 0.0 and not draft.has(place) and @speaks_for(picks, turn, place))
     }
   } by {
-    nearest_choice_speaks(self, choices, links, turn, number)
+    nearest_choice_speaks(self, picks, links, turn, number)
   }
 
-  groups.map(numbers => numbers.map(number => @numbering.places[number]))
+  List.filled_by(picks.size, turn => Choice {
+    place: picks[turn].place,
+    context: picks[turn].context,
+    stands_for: groups[turn].map(number => @numbering.places[number]),
+  })
 }
 
 fn Corpus.links_of(self, place: Place) -> [Link] {

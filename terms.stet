@@ -103,42 +103,45 @@ spec fn Corpus.are_worths_for(self, worths: [Worth], question: Question?) -> Boo
   }
 }
 
-// Whether one of these choices puts the passage in the extract, as itself or as its context.
-spec fn brings(choices: [Choice], place: Place) -> Bool {
-  choices.any(choice => choice.place == place or choice.context.has(place))
+// The choices as they were made, before it was known what they stand for.
+spec fn picks_of(choices: [Choice]) -> [Pick] {
+  choices.map(choice => Pick { place: choice.place, context: choice.context })
+}
+
+// Whether one of these picks puts the passage in the extract, as itself or as its context.
+spec fn brings(picks: [Pick], place: Place) -> Bool {
+  picks.any(pick => pick.place == place or pick.context.has(place))
 }
 
 // No choice is too similar to an earlier choice, to that one's context or to its own.
-spec fn Corpus.avoids_repeats(self, choices: [Choice]) -> Bool {
-  every turn, choice in choices {
+spec fn Corpus.avoids_repeats(self, picks: [Pick]) -> Bool {
+  every turn, pick in picks {
     every other: Place {
-      if @is_too_similar(choice.place, other) { not brings(choices[..turn + 1], other) }
+      if @is_too_similar(pick.place, other) { not brings(picks[..turn + 1], other) }
     }
   }
 }
 
 // Each choice is new to the extract. Its context is just the passages that it depends on, directly
 // or not, which weren't in by its turn.
-spec fn Corpus.has_exact_context(self, choices: [Choice]) -> Bool {
-  every turn, choice in choices {
-    not brings(choices[..turn], choice.place)
-      and in_source_order(choice.context)
-      and every other: Place {
-        choice.context.has(other)
-          == (needs(@documents, choice.place, other) and not brings(choices[..turn], other))
-      }
+spec fn Corpus.has_exact_context(self, picks: [Pick]) -> Bool {
+  every turn, pick in picks {
+    not brings(picks[..turn], pick.place) and in_source_order(pick.context) and every other: Place {
+      pick.context.has(other)
+        == (needs(@documents, pick.place, other) and not brings(picks[..turn], other))
+    }
   }
 }
 
 // The choice of this turn is linked to the passage, more strongly than any earlier choice is, and
 // at least as strongly as any later one.
-spec fn Corpus.speaks_for(self, choices: [Choice], turn: Int, place: Place) -> Bool {
+spec fn Corpus.speaks_for(self, picks: [Pick], turn: Int, place: Place) -> Bool {
   opaque
 
-  require 0 <= turn < choices.size
+  require 0 <= turn < picks.size
 
-  own = @strength(tokens_at(@documents, choices[turn].place), place)
-  own > 0.0 and every other_turn, other in choices {
+  own = @strength(tokens_at(@documents, picks[turn].place), place)
+  own > 0.0 and every other_turn, other in picks {
     rival = @strength(tokens_at(@documents, other.place), place)
     if other_turn < turn { rival < own } else { rival <= own }
   }
@@ -149,34 +152,29 @@ spec fn Corpus.speaks_for(self, choices: [Choice], turn: Int, place: Place) -> B
 spec fn Corpus.is_covered(
   self,
   already_read: [List<Text>],
-  choices: [Choice],
+  picks: [Pick],
   place: Place,
   level: F32,
 ) -> Bool {
   level <= 0.1
     or already_read.any(tokens => level <= @strength(tokens, place))
     or any other: Place {
-      brings(choices, other) and level <= @strength(tokens_at(@documents, other), place)
+      brings(picks, other) and level <= @strength(tokens_at(@documents, other), place)
     }
 }
 
 // A relevant passage's level is its strongest link to anything that was read or brought in, or else
 // 0.1. Any other's is 1, which nothing can raise. The worths are right too.
-spec fn Corpus.is_coverage_of(
-  self,
-  coverage: Coverage,
-  request: Request,
-  choices: [Choice],
-) -> Bool {
+spec fn Corpus.is_coverage_of(self, request: Request, picks: [Pick], coverage: Coverage) -> Bool {
   @are_worths_for(coverage.worths, request.question)
     and coverage.levels.size == @numbering.places.size
     and every number, place in @numbering.places {
       level = coverage.levels[number]
       if @is_relevant(request.question, place) {
-        @is_covered(request.already_read, choices, place, level)
+        @is_covered(request.already_read, picks, place, level)
           and request.already_read.all(tokens => @strength(tokens, place) <= level)
           and every other: Place {
-            if brings(choices, other) { @strength(tokens_at(@documents, other), place) <= level }
+            if brings(picks, other) { @strength(tokens_at(@documents, other), place) <= level }
           }
       } else {
         level == 1.0
@@ -186,82 +184,76 @@ spec fn Corpus.is_coverage_of(
 
 // Some relevant passage is more strongly linked to this one than to anything that was read or
 // brought in.
-spec fn Corpus.adds_something(self, request: Request, choices: [Choice], place: Place) -> Bool {
+spec fn Corpus.adds_something(self, request: Request, picks: [Pick], place: Place) -> Bool {
   opaque
   any other in @numbering.places {
     @is_relevant(request.question, other)
       and not @is_covered(
         request.already_read,
-        choices,
+        picks,
         other,
         @strength(tokens_at(@documents, place), other),
       )
   }
 }
 
-spec fn Corpus.all_add_something(self, request: Request, choices: [Choice]) -> Bool {
-  every turn, choice in choices { @adds_something(request, choices[..turn], choice.place) }
+spec fn Corpus.all_add_something(self, request: Request, picks: [Pick]) -> Bool {
+  every turn, pick in picks { @adds_something(request, picks[..turn], pick.place) }
 }
 
-spec fn Corpus.all_are_best(self, request: Request, choices: [Choice]) -> Bool {
-  every turn, choice in choices { @is_best(request, choices[..turn], choice.place) }
+spec fn Corpus.all_are_best(self, request: Request, picks: [Pick]) -> Bool {
+  every turn, pick in picks { @is_best(request, picks[..turn], pick.place) }
 }
 
 // Of the passages that could be chosen next, each earlier one scores less than this one, and none
 // scores more by over one part in a million. Only one coverage meets `is_coverage_of`, so the `any`
 // just names it.
-spec fn Corpus.is_best(self, request: Request, choices: [Choice], place: Place) -> Bool {
+spec fn Corpus.is_best(self, request: Request, picks: [Pick], place: Place) -> Bool {
   opaque
   own = @numbering.places.find(place) else return false
   any coverage: Coverage {
-    @is_coverage_of(coverage, request, choices) and @wins(coverage, request, choices, own)
+    @is_coverage_of(request, picks, coverage) and @wins(request, picks, coverage, own)
   }
 }
 
-spec fn Corpus.wins(
-  self,
-  coverage: Coverage,
-  request: Request,
-  choices: [Choice],
-  own: Int,
-) -> Bool {
+spec fn Corpus.wins(self, request: Request, picks: [Pick], coverage: Coverage, own: Int) -> Bool {
   0 <= own < @links.size and every number, rival in @numbering.places {
-    if not brings(choices, rival) and @could_choose(request, choices, rival) {
+    if not brings(picks, rival) and @could_choose(request, picks, rival) {
       prevails(own, coverage.score(@links[own]), number, coverage.score(@links[number]))
     }
   }
 }
 
 // No passage outside the extract could be chosen next.
-spec fn Corpus.is_complete(self, request: Request, choices: [Choice]) -> Bool {
+spec fn Corpus.is_complete(self, request: Request, picks: [Pick]) -> Bool {
   every place: Place {
-    if @has(place) and not brings(choices, place) { not @could_choose(request, choices, place) }
+    if @has(place) and not brings(picks, place) { not @could_choose(request, picks, place) }
   }
 }
 
 // With this passage and all that it depends on, the extract would be within the budget and have
 // nothing that's too similar to it. None of them is withheld. And the passage is relevant, and
 // would add something.
-spec fn Corpus.could_choose(self, request: Request, choices: [Choice], place: Place) -> Bool {
+spec fn Corpus.could_choose(self, request: Request, picks: [Pick], place: Place) -> Bool {
   larger = @numbering.places.filter(each => {
-    brings(choices, each) or each == place or needs(@documents, place, each)
+    brings(picks, each) or each == place or needs(@documents, place, each)
   })
 
   total_length(@documents, larger) <= request.budget
     and not larger.any(other => @is_too_similar(place, other))
     and not is_blocked(@documents, request.withheld, place)
     and @is_relevant(request.question, place)
-    and @adds_something(request, choices, place)
+    and @adds_something(request, picks, place)
 }
 
 // The passage has a token that isn't ignored, and its tokens aren't just those of one that was read
 // or brought in.
-spec fn Corpus.is_new(self, already_read: [List<Text>], choices: [Choice], place: Place) -> Bool {
+spec fn Corpus.is_new(self, already_read: [List<Text>], picks: [Pick], place: Place) -> Bool {
   tokens = tokens_at(@documents, place)
   not is_blank(tokens, @options.weights)
     and already_read.all(seen => seen != tokens)
     and every other: Place {
-      if brings(choices, other) { tokens_at(@documents, other) != tokens }
+      if brings(picks, other) { tokens_at(@documents, other) != tokens }
     }
 }
 

@@ -4,30 +4,29 @@ part of lexrank
 // What `attribution` works out from the links is what `speaks_for` says of the similarities.
 proof fn nearest_choice_speaks(
   corpus: Corpus,
-  choices: [Choice],
+  picks: [Pick],
   rows: [[Link]],
   turn: Int,
   number: Int,
 ) {
-  require rows.size == choices.size,
-    0 <= turn < choices.size,
+  require rows.size == picks.size,
+    0 <= turn < picks.size,
     0 <= number < corpus.numbering.places.size
-  require every at, choice in choices {
-    corpus.are_links(rows[at], tokens_at(corpus.documents, choice.place))
+  require every at, pick in picks {
+    corpus.are_links(rows[at], tokens_at(corpus.documents, pick.place))
   }
 
-  claim corpus.speaks_for(choices, turn, corpus.numbering.places[number])
-    == any link in rows[turn] {
-      link.to == number and attribution.is_nearest(rows, turn, link)
-    }
+  claim corpus.speaks_for(picks, turn, corpus.numbering.places[number]) == any link in rows[turn] {
+    link.to == number and attribution.is_nearest(rows, turn, link)
+  }
 }
 
 // The passage needn't be offered to this draft again.
 spec fn Corpus.is_settled(
   self,
-  draft: Draft,
   request: Request,
-  choices: [Choice],
+  picks: [Pick],
+  draft: Draft,
   place: Place,
 ) -> Bool {
   draft.has(place)
@@ -37,24 +36,24 @@ spec fn Corpus.is_settled(
     })
     or is_blocked(@documents, request.withheld, place)
     or not @is_relevant(request.question, place)
-    or not @adds_something(request, choices, place)
+    or not @adds_something(request, picks, place)
 }
 
 // The test that drops a candidate is the one that `adds_something` describes.
 proof fn covered_adds_nothing(
   corpus: Corpus,
-  coverage: Coverage,
   request: Request,
-  choices: [Choice],
+  picks: [Pick],
+  coverage: Coverage,
   number: Int,
 ) {
-  about corpus.is_coverage_of(coverage, request, choices), corpus.links[number]
+  about corpus.is_coverage_of(request, picks, coverage), corpus.links[number]
 
-  require corpus.is_coverage_of(coverage, request, choices),
+  require corpus.is_coverage_of(request, picks, coverage),
     0 <= number < corpus.numbering.places.size
 
   claim coverage.covers(corpus.links[number])
-    != corpus.adds_something(request, choices, corpus.numbering.places[number])
+    != corpus.adds_something(request, picks, corpus.numbering.places[number])
 
   prove corpus.are_links(
     corpus.links[number],
@@ -79,33 +78,33 @@ spec fn Corpus.is_raised_by(self, before: Coverage, after: Coverage, places: [Pl
 // Covering a choice and its context keeps the levels right, and raises no score.
 proof fn covers_one_more(
   corpus: Corpus,
+  request: Request,
+  earlier: [Pick],
+  pick: Pick,
   before: Coverage,
   after: Coverage,
-  request: Request,
-  earlier: [Choice],
-  choice: Choice,
 ) {
-  require corpus.is_coverage_of(before, request, earlier)
-  require corpus.is_raised_by(before, after, choice.context + [choice.place])
-  claim corpus.is_coverage_of(after, request, earlier + [choice])
+  require corpus.is_coverage_of(request, earlier, before)
+  require corpus.is_raised_by(before, after, pick.context + [pick.place])
+  claim corpus.is_coverage_of(request, earlier + [pick], after)
   claim every row in corpus.links { after.score(row) <= before.score(row) } by {
     scores_only_fall(before, after, row)
   }
 
   prove every each: Place {
-    brings(earlier + [choice], each)
-      == (brings(earlier, each) or (choice.context + [choice.place]).has(each))
+    brings(earlier + [pick], each)
+      == (brings(earlier, each) or (pick.context + [pick.place]).has(each))
   }
 }
 
 // A reason to pass over a passage still holds after another choice.
 proof fn all_stay_settled(
   corpus: Corpus,
+  request: Request,
+  earlier: [Pick],
+  pick: Pick,
   before: Draft,
   after: Draft,
-  request: Request,
-  earlier: [Choice],
-  choice: Choice,
 ) {
   require before.budget == after.budget,
     every each: Place {
@@ -113,42 +112,30 @@ proof fn all_stay_settled(
     }
 
   claim every place in corpus.numbering.places {
-    if corpus.is_settled(before, request, earlier, place) {
-      corpus.is_settled(after, request, earlier + [choice], place)
+    if corpus.is_settled(request, earlier, before, place) {
+      corpus.is_settled(request, earlier + [pick], after, place)
     }
   }
 
   prove every each: Place {
-    if brings(earlier, each) { brings(earlier + [choice], each) }
+    if brings(earlier, each) { brings(earlier + [pick], each) }
   }
-}
-
-// What a passage adds depends only on which passages are in.
-proof fn adds_the_same(corpus: Corpus, request: Request, a: [Choice], b: [Choice], place: Place) {
-  require every each: Place { brings(a, each) == brings(b, each) }
-  claim corpus.adds_something(request, a, place) == corpus.adds_something(request, b, place)
 }
 
 // The loop's reasons for passing over a passage are the rules' reasons.
 proof fn settled_is_not_chosen(
   corpus: Corpus,
-  draft: Draft,
   request: Request,
-  choices: [Choice],
+  picks: [Pick],
+  draft: Draft,
   place: Place,
 ) {
-  require every each: Place { draft.has(each) == brings(choices, each) }
-  require every each: Place {
-    if draft.has(each) { corpus.has(each) }
-  }
-
-  require draft.budget == request.budget,
-    corpus.has(place),
-    corpus.is_settled(draft, request, choices, place)
-  claim draft.has(place) or not corpus.could_choose(request, choices, place)
+  require corpus.is_draft_of(request, picks, draft)
+  require corpus.has(place), corpus.is_settled(request, picks, draft, place)
+  claim draft.has(place) or not corpus.could_choose(request, picks, place)
 
   larger = corpus.numbering.places.filter(each => {
-    brings(choices, each) or each == place or needs(corpus.documents, place, each)
+    brings(picks, each) or each == place or needs(corpus.documents, place, each)
   })
 
   prove every each: Place {
@@ -157,29 +144,29 @@ proof fn settled_is_not_chosen(
 }
 
 // A copy has the same links as its original, and a blank passage has none.
-proof fn what_adds_is_new(corpus: Corpus, request: Request, choices: [Choice], place: Place) {
-  claim if corpus.adds_something(request, choices, place) {
-    corpus.is_new(request.already_read, choices, place)
+proof fn what_adds_is_new(corpus: Corpus, request: Request, picks: [Pick], place: Place) {
+  claim if corpus.adds_something(request, picks, place) {
+    corpus.is_new(request.already_read, picks, place)
   }
 }
 
 // A passage that fits alone could be the first choice, since it covers itself.
-proof fn could_open_with(corpus: Corpus, request: Request, choices: [Choice], place: Place) {
+proof fn could_open_with(corpus: Corpus, request: Request, picks: [Pick], place: Place) {
   require request.already_read.is_empty(),
-    choices.is_empty(),
+    picks.is_empty(),
     corpus.fits_alone(request.budget, place)
   require corpus.is_relevant(request.question, place), not request.withheld.has(place)
-  claim corpus.could_choose(request, choices, place)
+  claim corpus.could_choose(request, picks, place)
 
   larger = corpus.numbering.places.filter(each => {
-    brings(choices, each) or each == place or needs(corpus.documents, place, each)
+    brings(picks, each) or each == place or needs(corpus.documents, place, each)
   })
 
   passages.part_is_no_longer(corpus.documents, larger, [place])
   prove corpus.strength(tokens_at(corpus.documents, place), place) == 1.0
   prove not corpus.is_covered(
     request.already_read,
-    choices,
+    picks,
     place,
     corpus.strength(tokens_at(corpus.documents, place), place),
   )
@@ -203,79 +190,22 @@ proof fn repeats_are_linked(corpus: Corpus, place: Place, number: Int) {
   )
 }
 
-// Which choice speaks for a passage depends only on the choices' places.
-proof fn speaks_the_same(corpus: Corpus, a: [Choice], b: [Choice]) {
-  require a.size == b.size, every turn, choice in a { choice.place == b[turn].place }
-  claim every turn in 0..a.size {
-    every place: Place {
-      corpus.speaks_for(a, turn, place) == corpus.speaks_for(b, turn, place)
-    }
-  }
-}
-
-proof fn only_one_speaks(corpus: Corpus, choices: [Choice]) {
-  claim every later in 0..choices.size {
+proof fn only_one_speaks(corpus: Corpus, picks: [Pick]) {
+  claim every later in 0..picks.size {
     every earlier in 0..later {
       every place: Place {
-        not (corpus.speaks_for(choices, earlier, place)
-          and corpus.speaks_for(choices, later, place))
+        not (corpus.speaks_for(picks, earlier, place) and corpus.speaks_for(picks, later, place))
       }
     }
   }
 }
 
-// What `choose` claims is still true once its choices say what they stand for.
-proof fn leaves_nothing_out(
-  corpus: Corpus,
-  draft: Draft,
-  request: Request,
-  bare: [Choice],
-  attributed: [Choice],
-) {
-  require bare.size == attributed.size, draft.budget == request.budget
-  require every turn, choice in bare {
-    choice.place == attributed[turn].place and choice.context == attributed[turn].context
-  }
-
-  require every place: Place { draft.has(place) == brings(bare, place) }
-  require every place: Place {
-    if draft.has(place) { corpus.has(place) }
-  }
-
-  require corpus.all_add_something(request, bare)
-  require every place in corpus.numbering.places { corpus.is_settled(draft, request, bare, place) }
-
-  require corpus.all_are_best(request, bare)
-  claim corpus.all_add_something(request, attributed)
-  claim corpus.all_are_best(request, attributed)
-  claim corpus.is_complete(request, attributed)
-
-  prove every turn, choice in attributed {
-    corpus.is_best(request, attributed[..turn], choice.place)
+proof fn does_no_harm(corpus: Corpus, request: Request, picks: [Pick]) {
+  require corpus.all_add_something(request, picks), corpus.is_complete(request, picks)
+  claim every turn, pick in picks {
+    corpus.is_new(request.already_read, picks[..turn], pick.place)
   } by {
-    best_is_the_same(corpus, request, bare[..turn], attributed[..turn], choice.place)
-  }
-
-  prove every turn, choice in attributed {
-    corpus.adds_something(request, attributed[..turn], choice.place)
-  } by {
-    adds_the_same(corpus, request, bare[..turn], attributed[..turn], choice.place)
-  }
-
-  prove every place in corpus.numbering.places {
-    brings(attributed, place) or not corpus.could_choose(request, attributed, place)
-  } by {
-    adds_the_same(corpus, request, bare, attributed, place)
-    settled_is_not_chosen(corpus, draft, request, attributed, place)
-  }
-}
-
-proof fn does_no_harm(corpus: Corpus, request: Request, choices: [Choice]) {
-  require corpus.all_add_something(request, choices), corpus.is_complete(request, choices)
-  claim every turn, choice in choices {
-    corpus.is_new(request.already_read, choices[..turn], choice.place)
-  } by {
-    what_adds_is_new(corpus, request, choices[..turn], choice.place)
+    what_adds_is_new(corpus, request, picks[..turn], pick.place)
   }
 
   claim every place: Place {
@@ -283,32 +213,26 @@ proof fn does_no_harm(corpus: Corpus, request: Request, choices: [Choice]) {
         and corpus.is_relevant(request.question, place)
         and corpus.fits_alone(request.budget, place)
         and not request.withheld.has(place) {
-      not choices.is_empty()
+      not picks.is_empty()
     }
   } by {
-    could_open_with(corpus, request, choices, place)
+    could_open_with(corpus, request, picks, place)
   }
 }
 
 // A passage that beats every remaining candidate beats every one that could be chosen.
 proof fn beats_the_rest(
   corpus: Corpus,
+  request: Request,
+  picks: [Pick],
   draft: Draft,
   coverage: Coverage,
-  request: Request,
-  choices: [Choice],
   best: Int,
 ) {
-  require draft.budget == request.budget,
-    0 <= best < corpus.links.size,
-    corpus.is_coverage_of(coverage, request, choices)
-  require every place: Place { draft.has(place) == brings(choices, place) }
-  require every place: Place {
-    if draft.has(place) { corpus.has(place) }
-  }
-
+  require corpus.is_draft_of(request, picks, draft), corpus.is_coverage_of(request, picks, coverage)
+  require 0 <= best < corpus.links.size
   require every number, rival in corpus.numbering.places {
-    corpus.is_settled(draft, request, choices, rival)
+    corpus.is_settled(request, picks, draft, rival)
       or prevails(
         best,
         coverage.score(corpus.links[best]),
@@ -317,39 +241,17 @@ proof fn beats_the_rest(
       )
   }
 
-  claim corpus.is_best(request, choices, corpus.numbering.places[best])
+  claim corpus.is_best(request, picks, corpus.numbering.places[best])
 
   prove every rival in corpus.numbering.places {
-    if corpus.is_settled(draft, request, choices, rival) {
-      draft.has(rival) or not corpus.could_choose(request, choices, rival)
+    if corpus.is_settled(request, picks, draft, rival) {
+      draft.has(rival) or not corpus.could_choose(request, picks, rival)
     }
   } by {
-    settled_is_not_chosen(corpus, draft, request, choices, rival)
+    settled_is_not_chosen(corpus, request, picks, draft, rival)
   }
 
-  prove corpus.wins(coverage, request, choices, best)
-}
-
-// Which passage is best depends only on which passages are in.
-proof fn best_is_the_same(
-  corpus: Corpus,
-  request: Request,
-  a: [Choice],
-  b: [Choice],
-  place: Place,
-) {
-  require every each: Place { brings(a, each) == brings(b, each) }
-  claim if corpus.is_best(request, a, place) { corpus.is_best(request, b, place) }
-
-  prove every rival in corpus.numbering.places {
-    corpus.could_choose(request, a, rival) == corpus.could_choose(request, b, rival)
-  } by {
-    adds_the_same(corpus, request, a, b, rival)
-  }
-
-  prove every coverage: Coverage {
-    corpus.is_coverage_of(coverage, request, a) == corpus.is_coverage_of(coverage, request, b)
-  }
+  prove corpus.wins(request, picks, coverage, best)
 }
 
 // Relevance comes only from a match, and a match only from a token in common.
@@ -365,4 +267,26 @@ proof fn relevant_bears_on(corpus: Corpus, question: Question?) {
       if corpus.match_with(asked, place) > 0.0 { corpus.mentions(asked, place) }
     }
   }
+}
+
+// Once every passage is settled, none could be chosen.
+proof fn settled_is_complete(corpus: Corpus, request: Request, picks: [Pick], draft: Draft) {
+  require corpus.is_draft_of(request, picks, draft)
+  require every place in corpus.numbering.places { corpus.is_settled(request, picks, draft, place) }
+  claim corpus.is_complete(request, picks)
+
+  prove every place in corpus.numbering.places {
+    draft.has(place) or not corpus.could_choose(request, picks, place)
+  } by {
+    settled_is_not_chosen(corpus, request, picks, draft, place)
+  }
+}
+
+// The draft has the request's budget, and just the passages that the picks bring, which all exist.
+spec fn Corpus.is_draft_of(self, request: Request, picks: [Pick], draft: Draft) -> Bool {
+  draft.budget == request.budget
+    and (every place: Place { draft.has(place) == brings(picks, place) })
+    and every place: Place {
+      if draft.has(place) { @has(place) }
+    }
 }
