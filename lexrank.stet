@@ -8,11 +8,11 @@ import ./core/attribution
 import ./core/candidates as queue { Candidates, prevails }
 import ./core/centrality { Rank }
 import ./core/copies as copying { is_copy }
-import ./core/coverage as coverages { Coverage, Worth, scores_only_fall }
+import ./core/coverage as coverages { Coverage, scores_only_fall }
 import ./core/draft as drafts { Draft }
 import ./core/numbering as numberings { Numbering }
 import ./core/passages { all_point_back, exists, in_source_order, needs, tokens_at, total_length }
-import ./core/relevance as asking
+import ./core/relevance as asking { Focus, Worth }
 import ./core/similarity { Index, Link, is_row, meets }
 import ./core/weights as weighing { is_blank, is_ignored }
 import ./core/withholding { is_blocked }
@@ -76,8 +76,8 @@ data Request {
 // all are picked, since a later pick can take over what it would have stood for.
 data Pick { place: Place, context: List<Place> }
 
-// What was picked for a request, and each passage's relevance to it.
-data Selection { draft: Draft, picks: List<Pick>, relevances: List<Relevance> }
+// What was picked for a request, and which passages were relevant to it.
+data Selection { draft: Draft, picks: List<Pick>, focus: Focus }
 
 // Near-duplicates are found by their links, so they have to be linked.
 fn Options.link_threshold(self) -> Similarity { min(@linked, @too_similar) }
@@ -309,6 +309,10 @@ pub fn Corpus.summarize(
   if not withheld.all(place => @has(place)) { panic("a withheld place doesn't exist") }
 
   selection = @choose(Request { budget, already_read, question, withheld })
+  prove every number, place in @numbering.places {
+    selection.focus.has(number) == @is_relevant(question, place)
+  }
+
   proof only_one_speaks(self, selection.picks)
   proof relevant_bears_on(self, question)
   proof does_no_harm(self, request, selection.picks)
@@ -343,26 +347,31 @@ pub proof fn withheld_words_stay_out(
   }
 }
 
-// Each passage's relevance, or 0 if it isn't relevant. With no question, all are fully relevant.
-fn Corpus.relevances(self, question: Question?) -> List<Relevance> {
-  claim @are_relevances_for(result, question)
+// Each passage's relevance, or 0 if it isn't relevant.
+fn Corpus.relevances(self, question: Question) -> List<Relevance> {
+  claim @are_relevances_for(question, result)
 
-  asked = question else return List<Relevance>.filled(@numbering.places.size, 1.0)
-  matches = asking.matches_of(@index.links(asked.tokens, 0.0), @numbering.places.size)
-  prove every number, place in @numbering.places { matches[number] == @match_with(asked, place) }
+  matches = asking.matches_of(@index.links(question.tokens, 0.0), @numbering.places.size)
+  prove every number, place in @numbering.places { matches[number] == @match_with(question, place) }
   needed = asking.best_needed(@documents, @numbering, matches)
-  prove every number, place in @numbering.places { needed[number] == @best_needed(asked, place) }
+  prove every number, place in @numbering.places { needed[number] == @best_needed(question, place) }
   List.filled_by(matches.size, number => {
-    asking.relevance(matches[number], needed[number], asked.least_relevance)
+    asking.relevance(matches[number], needed[number], question.least_relevance)
   })
 }
 
+fn Corpus.focus(self, question: Question?) -> Focus {
+  claim @is_focus_of(question, result)
+
+  if question is some(asked) { :question(@relevances(asked)) } else { :everything }
+}
+
 // What the reader has covered before anything is chosen.
-fn Corpus.coverage_of(self, request: Request, relevances: [Relevance]) -> Coverage {
-  spec is_valid = @are_relevances_for(relevances, request.question)
+fn Corpus.coverage_of(self, request: Request, focus: Focus) -> Coverage {
+  spec is_valid = @is_focus_of(request.question, focus)
   claim if is_valid { @is_coverage_of(request, [], result) }
 
-  var coverage = Coverage(@ranks, relevances)
+  var coverage = Coverage(@ranks, focus)
   for at, tokens in request.already_read {
     invariant if is_valid {
       @is_coverage_of(Request { ..request, already_read: request.already_read[..at] }, [], coverage)
@@ -379,7 +388,7 @@ fn Corpus.coverage_of(self, request: Request, relevances: [Relevance]) -> Covera
 // Offers the best passage to a draft, again and again, until none is left that adds something.
 fn Corpus.choose(self, request: Request) -> Selection {
   require request.withheld.all(place => @has(place))
-  claim @are_relevances_for(result.relevances, request.question)
+  claim @is_focus_of(request.question, result.focus)
   claim result.draft.budget == request.budget and result.draft.is_sound(@documents)
   claim every place: Place { result.draft.has(place) == brings(result.picks, place) }
   claim every place in request.withheld { not result.draft.has(place) }
@@ -389,9 +398,9 @@ fn Corpus.choose(self, request: Request) -> Selection {
   claim @all_are_best(request, result.picks)
   claim @is_complete(request, result.picks)
 
-  relevances = @relevances(request.question)
+  focus = @focus(request.question)
   blocked = withholding.blocked(@documents, @numbering, request.withheld)
-  var candidates = Candidates(relevances, blocked), coverage = @coverage_of(request, relevances)
+  var candidates = Candidates(focus, blocked), coverage = @coverage_of(request, focus)
   var draft = Draft(request.budget), picks = List<Pick>()
   while candidates.take_best(coverage, @links) is some(best) {
     invariant @avoids_repeats(picks)
@@ -407,8 +416,8 @@ fn Corpus.choose(self, request: Request) -> Selection {
     invariant candidates.has_bounds(coverage, @links)
 
     // Only a relevant passage is ever a candidate.
-    invariant every number, relevance in relevances {
-      if candidates.has(number) { relevance > 0.0 }
+    invariant every number, each in @numbering.places {
+      if candidates.has(number) { @is_relevant(request.question, each) }
     }
 
     // No candidate is withheld or would bring in a passage that is, so none gets into the draft.
@@ -438,7 +447,7 @@ fn Corpus.choose(self, request: Request) -> Selection {
   }
 
   proof settled_is_complete(self, request, picks, draft)
-  Selection { draft, picks, relevances }
+  Selection { draft, picks, focus }
 }
 
 // Records that the reader will see these passages.
@@ -452,33 +461,33 @@ fn Corpus.cover(self, edit coverage: Coverage, places: [Place]) {
 
 // Makes each pick a choice, by finding the passages that it stands for.
 fn Corpus.attribute(self, selection: Selection) -> List<Choice> {
-  require selection.picks.all(pick => @has(pick.place)),
-    selection.relevances.size == @numbering.places.size
+  require selection.picks.all(pick => @has(pick.place))
   claim identical(picks_of(result), selection.picks)
+  claim every choice in result { in_source_order(choice.stands_for) }
   claim every choice in result {
-    in_source_order(choice.stands_for) and choice.stands_for.all(place => @has(place))
+    every place in choice.stands_for { @numbering.places.has(place) }
   }
 
   claim every turn, choice in result {
     every number, place in @numbering.places {
       choice.stands_for.has(place)
-        == (selection.relevances[number] > 0.0
+        == (selection.focus.has(number)
           and not selection.draft.has(place)
           and @speaks_for(selection.picks, turn, place))
     }
   }
 
-  Selection { draft, picks, relevances } = selection
+  Selection { draft, picks, focus } = selection
   links = picks.map(pick => @links_of(pick.place))
-  is_skipped = List.filled_by(relevances.size, number => {
-    relevances[number] == 0.0 or draft.has(@numbering.places[number])
+  is_skipped = List.filled_by(@numbering.places.size, number => {
+    not focus.is_relevant(number) or draft.has(@numbering.places[number])
   })
 
   groups = attribution.attribute(links, is_skipped)
   prove every turn, numbers in groups {
     every number, place in @numbering.places {
       numbers.has(number)
-        == (relevances[number] > 0.0 and not draft.has(place) and @speaks_for(picks, turn, place))
+        == (focus.has(number) and not draft.has(place) and @speaks_for(picks, turn, place))
     }
   } by {
     nearest_choice_speaks(self, picks, links, turn, number)

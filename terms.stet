@@ -90,14 +90,21 @@ spec fn Corpus.is_relevant(self, question: Question?, place: Place) -> Bool {
 }
 
 // The list has each passage's relevance.
-spec fn Corpus.are_relevances_for(self, relevances: [Relevance], question: Question?) -> Bool {
+spec fn Corpus.are_relevances_for(self, question: Question, relevances: [Relevance]) -> Bool {
   relevances.size == @numbering.places.size and every number, place in @numbering.places {
     relevances[number] == @relevance(question, place)
   }
 }
 
+spec fn Corpus.is_focus_of(self, question: Question?, focus: Focus) -> Bool {
+  match focus {
+    :everything => question is none
+    :question(relevances) => question is some(asked) and @are_relevances_for(asked, relevances)
+  }
+}
+
 // Each passage is worth its rank times its relevance.
-spec fn Corpus.are_worths_for(self, worths: [Worth], question: Question?) -> Bool {
+spec fn Corpus.are_worths_for(self, question: Question?, worths: [Worth]) -> Bool {
   worths.size == @numbering.places.size and every number, place in @numbering.places {
     worths[number] == @ranks[number] * F64(@relevance(question, place))
   }
@@ -166,7 +173,7 @@ spec fn Corpus.is_covered(
 // A relevant passage's level is its strongest link to anything that was read or brought in, or else
 // 0.1. Any other's is 1, which nothing can raise. The worths are right too.
 spec fn Corpus.is_coverage_of(self, request: Request, picks: [Pick], coverage: Coverage) -> Bool {
-  @are_worths_for(coverage.worths, request.question)
+  @are_worths_for(request.question, coverage.worths)
     and coverage.levels.size == @numbering.places.size
     and every number, place in @numbering.places {
       level = coverage.levels[number]

@@ -4,7 +4,7 @@
 part proofs/candidates
 
 import ./coverage as coverages { Coverage }
-import ./relevance { Relevance }
+import ./relevance { Focus }
 import ./similarity { Link }
 
 // A score ties with a higher one if it's at least this share of it. Scores that should be equal can
@@ -54,18 +54,17 @@ data Candidate { number: Size, score: F32 } where score >= 0.0
 
 // A passage that isn't relevant is left out here as well as in `Coverage.new`. That only stops it
 // from counting in a score, and it could still score well itself, by resembling relevant ones.
-pub fn Candidates.new(relevances: [Relevance], is_blocked: [Bool]) -> Candidates {
-  require is_blocked.size == relevances.size
+pub fn Candidates.new(focus: Focus, is_blocked: [Bool]) -> Candidates {
   claim every number: Size {
     result.has(number)
-      == (number < relevances.size and relevances[number] > 0.0 and not is_blocked[number])
+      == (number < is_blocked.size and focus.has(number) and not is_blocked[number])
   }
 
   claim every number: Size { result.is_at_least(number, F32.infinity()) }
 
   var unscored = List<Size>()
-  for number, relevance in relevances {
-    if relevance > 0.0 and not is_blocked[number] { unscored.push(number) }
+  for number in 0..is_blocked.size {
+    if focus.is_relevant(number) and not is_blocked[number] { unscored.push(number) }
   }
 
   // A passage that has no score yet could have any, so its bound is infinite, and it may tie with

@@ -10,15 +10,13 @@
 part proofs/coverage
 
 import ./centrality { Rank }
-import ./relevance { Relevance }
+import ./relevance { Focus, Worth }
 import ./similarity { Link }
 
 // Unrelated passages are often about this similar, through one word in common. Every passage starts
 // out covered this far, or hundreds of such accidents would outweigh a story that every report
 // tells.
 const chance_similarity: F32 = 0.1
-
-pub type Worth = F64 where 0.0 <= it <= 1.0
 
 // For each passage, how far it's covered, and what covering it is worth.
 pub type Coverage { pub readonly levels: List<F32>, pub readonly worths: List<Worth> }
@@ -27,11 +25,14 @@ pub type Coverage { pub readonly levels: List<F32>, pub readonly worths: List<Wo
 // A passage that isn't relevant starts out fully covered, so that resembling it adds nothing. Its
 // worth of 0 isn't enough for that. Whether a candidate adds something goes by the levels, since a
 // faint score can round to 0 too. So one that only raised such a passage's level would be chosen.
-pub fn Coverage.new(ranks: [Rank], relevances: [Relevance]) -> Coverage {
-  Coverage {
-    levels: relevances.map(relevance => if relevance > 0.0 { chance_similarity } else { 1.0 }),
-    worths: List.filled_by(ranks.size, number => Worth(ranks[number] * F64(relevances[number]))),
+pub fn Coverage.new(ranks: [Rank], focus: Focus) -> Coverage {
+  levels = match focus {
+    :everything => List.filled(ranks.size, chance_similarity)
+    :question(relevances) =>
+      relevances.map(each => if each > 0.0 { chance_similarity } else { 1.0 })
   }
+
+  Coverage { levels, worths: focus.worths(ranks) }
 }
 
 // Records that the reader has seen a passage with these links.

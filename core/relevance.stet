@@ -1,4 +1,5 @@
 // Works out how much each passage has to do with a question.
+import ./centrality { Rank }
 import ./numbering as numberings { Numbering }
 import ./passages { Document, Place, all_point_back, dependencies, exists, needs }
 import ./similarity { Link, is_row }
@@ -7,11 +8,44 @@ import ./similarity { Link, is_row }
 // all that it depends on, whichever is greater.
 pub type Relevance = F32 where 0.0 <= it <= 1.0
 
+// A passage's rank, times its relevance if there's a question.
+pub type Worth = F64 where 0.0 <= it <= 1.0
+
 pub data Question {
   // Compared exactly and weighed as a passage's are, so prepare them in the same way.
   tokens: List<Text>,
   // A passage is relevant if its relevance is above 0, and at least this.
   least_relevance: Relevance = 0.0,
+}
+
+// What a summary is about. With a question, it has each passage's relevance, or 0 if the passage
+// isn't relevant.
+pub type Focus = everything | question(List<Relevance>)
+
+// The passage with this number is relevant.
+pub spec fn Focus.has(self, number: Int) -> Bool {
+  match self {
+    :everything => true
+    :question(relevances) => 0 <= number < relevances.size and relevances[number] > 0.0
+  }
+}
+
+pub fn Focus.is_relevant(self, number: Size) -> Bool {
+  claim result == @has(number)
+
+  match self {
+    :everything => true
+    :question(relevances) => relevances[number] > 0.0
+  }
+}
+
+// What each passage counts for in a score, given each one's rank.
+pub fn Focus.worths(self, ranks: [Rank]) -> List<Worth> {
+  match self {
+    :everything => ranks.map(rank => Worth(rank))
+    :question(relevances) =>
+      List.filled_by(ranks.size, number => Worth(ranks[number] * F64(relevances[number])))
+  }
 }
 
 // A passage's relevance, or 0 if it isn't relevant, given its own match and the best that it needs.
