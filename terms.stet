@@ -96,6 +96,7 @@ spec fn Corpus.are_relevances_for(self, question: Question, relevances: [Relevan
   }
 }
 
+// The focus has the question's relevances, or is on everything if there's no question.
 spec fn Corpus.is_focus_of(self, question: Question?, focus: Focus) -> Bool {
   match focus {
     :everything => question is none
@@ -223,6 +224,7 @@ spec fn Corpus.is_best(self, request: Request, picks: [Pick], place: Place) -> B
   }
 }
 
+// By this coverage, the passage with the number `own` prevails over each that could be chosen next.
 spec fn Corpus.wins(self, request: Request, picks: [Pick], coverage: Coverage, own: Int) -> Bool {
   0 <= own < @links.size and every number, rival in @numbering.places {
     if not brings(picks, rival) and @could_choose(request, picks, rival) {
