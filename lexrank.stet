@@ -349,7 +349,8 @@ pub proof fn withheld_words_stay_out(
 
 // Each passage's relevance, or 0 if it isn't relevant.
 fn Corpus.relevances(self, question: Question) -> List<Relevance> {
-  claim @are_relevances_for(question, result)
+  claim result.size == @numbering.places.size
+  claim every number, place in @numbering.places { result[number] == @relevance(question, place) }
 
   matches = asking.matches_of(@index.links(question.tokens, 0.0), @numbering.places.size)
   prove every number, place in @numbering.places { matches[number] == @match_with(question, place) }

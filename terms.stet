@@ -89,18 +89,14 @@ spec fn Corpus.is_relevant(self, question: Question?, place: Place) -> Bool {
   @has(place) and @relevance(question, place) > 0.0
 }
 
-// The list has each passage's relevance.
-spec fn Corpus.are_relevances_for(self, question: Question, relevances: [Relevance]) -> Bool {
-  relevances.size == @numbering.places.size and every number, place in @numbering.places {
-    relevances[number] == @relevance(question, place)
-  }
-}
-
 // The focus has the question's relevances, or is on everything if there's no question.
 spec fn Corpus.is_focus_of(self, question: Question?, focus: Focus) -> Bool {
   match focus {
     :everything => question is none
-    :question(relevances) => question is some(asked) and @are_relevances_for(asked, relevances)
+    :question(relevances) => relevances.size == @numbering.places.size
+      and every number, place in @numbering.places {
+        relevances[number] == @relevance(question, place)
+      }
   }
 }
 

@@ -12,6 +12,8 @@ pub proof fn scores_only_fall(before: Coverage, after: Coverage, links: [Link]) 
   if links.last() is some(last) and last.to < before.worths.size and last.to < before.levels.size {
     rest = links[..links.size - 1]
     scores_only_fall(before, after, rest)
+
+    // The last link rises less above a higher level, and so the sum is no greater.
     rise_falls(last.strength, before.levels[last.to], after.levels[last.to])
     sum_falls(
       before.newly_covered(rest),
