@@ -1,7 +1,8 @@
 # lexrank
-A Stet package that picks the passages that best represent one or more documents, within a length budget and with the earlier passages that they depend on. You split and tokenize the text, so it suits any language and any unit of length.
+A reader who faces fifty reports wants a few sentences that speak for them all. This Stet package picks those sentences, by LexRank. It keeps to a length budget, brings along any earlier passage that a choice depends on, and says which other passages each choice stands for. You split and tokenize the text, so it suits any language and any unit of length.
 
-Add it to a program with `stet add PATH/TO/THIS/FOLDER local/lexrank`.
+## Getting a summary
+Add the package to your program with `stet add PATH/TO/THIS/FOLDER local/lexrank`. Make a `Corpus` of your documents, each of which is a list of passages, and ask it for a summary. This program asks for eight words at most.
 
 ```stet
 import local/lexrank { Corpus, Passage }
@@ -31,29 +32,69 @@ It flooded Elm Valley
 Place { document: 0, passage: 1 } stands for 2 others
 ```
 
-demo/main.stet goes further, with stop words, pronouns and a follow-up summary. Run it with `stet run demo/main.stet`.
+The package chose the second line. The first came with it as *context*, because "It" depends on it. For a fuller example, with stop words, pronouns and a follow-up summary, run `stet run demo/main.stet`.
 
-## Calls
+The package compares tokens and knows nothing of meaning, so a summary can leave out news. Read the [limits](#limits) before you rely on one.
+
+## What's proved and what's only tested
+The proofs cover what the package does with its similarities and ranks. That those numbers are right is only tested, so "too similar", "linked", "relevant" and "score" go by the numbers as they're computed.
+
+These rules are proved for every summary that's returned, whatever its weights, its question and the passages withheld from it. With no question, every passage is relevant.
+- **The extract is within your budget,** and its `length` is the sum of its passages' lengths.
+- **It has only your own passages,** unchanged, each once and in source order.
+- **A passage appears only with all that it depends on.** The extract is exactly the choices and their context, which is whatever they depend on, directly or not, that wasn't already in.
+- **No choice is a repeat.** It isn't too similar to its own context or to anything that was already in, and it doesn't repeat, token for token, something that was read or already in. Context itself can repeat what's in.
+- **Each choice is the best that could go in next,** to within one part in a million, and every earlier passage that could go in scores less. It's relevant, adds something to what was read and included, and has a token that you haven't set to 0.
+- **The extract doesn't stop early.** A relevant passage is only left out if it adds nothing, doesn't fit with its dependencies, is too similar to one of them or to a passage in the extract, or is withheld or depends on one that is.
+- **A reader who has read nothing gets something,** if some relevant passage fits, depends on nothing, isn't withheld and has a token that you haven't set to 0. This assumes that such a passage's similarity to itself is 1, which is only tested.
+- **A choice stands for exactly the relevant passages outside the extract whose strongest link to a choice is to that one.** A tie goes to the earlier choice, so no passage is under two.
+- **Nothing that you withhold is in the extract.** If you withhold all that `with_copies` lists for a passage, no passage of the extract has its text or, if it has tokens, all of them in a row.
+- **With a question, nothing unrelated is chosen or stood for.** Each such passage, or something that it depends on, has one of the question's tokens that you haven't set to 0. This is proved of the tokens themselves.
+
+It's also proved that `relevant_to`, `near_duplicates` and `with_copies` list exactly the passages that this page says, in source order, and that each relevance follows from the matches as it says. `Corpus` keeps your documents and options unchanged, links exactly the passages that its options say, and fails exactly when a dependency doesn't point back. No other call can change a corpus. The claims are in lexrank.stet, and the terms that they use are in terms.stet.
+
+The rest is only tested:
+- A similarity is the cosine of TF-IDF vectors or of your weights, and so is the same in both directions. The proofs measure it only from the choice's side, or the question's.
+- A passage does match a question if they share a token that doesn't weigh 0, and the match has the right value.
+- With your own weights, how alike two passages are depends on no other passage, and a token of weight 0 makes no difference to it.
+- The ranks are LexRank's, they add up to 1, and `rank` returns the right one.
+- Equal scores tie, and go to the first passage, even when rounding has set them apart.
+- A call returns, and does so in good time on the large inputs that were tried.
+
+The tests in tests/ compare generated documents and requests with a slow, plain model, a choice at a time. They also try 1,680 corpora that are built to tie, and most of the limits below with their remedies. The scripts in test/ run fifty long reports, long chains of dependencies, 10,000 ties and the examples on this page.
+
+The proofs rely on each link's similarity, each match and each rank lying between 0 and 1, which is checked as each is worked out. Indexes and sums are checked too, where they aren't proved.
+
+## Calls and options
 | Call | What it does |
 |-|-|
 | `Corpus(documents, options)` | Links and ranks the passages. It fails with `BadDependency` if one depends on anything but an earlier passage of its document. |
-| `corpus.summarize(budget, already_read, question, withheld)` | Returns an `Extract`. `already_read` is optional, and has the tokens of each passage that the reader has seen, here or elsewhere. `question` is optional too, and so is `withheld`, the places of passages to keep out. |
-| `corpus.relevant_to(question)` | Lists the passages that are relevant to a question, in source order, each with its `place` and `relevance`. |
-| `corpus.rank(place)` | Returns a passage's LexRank. The ranks add up to 1. |
-| `corpus.near_duplicates(place)` | Lists the passages that are too similar to this one. |
-| `corpus.with_copies(place)` | Lists this passage and its copies, in source order, to pass as `withheld`. |
-| `corpus.has(place)` | Says whether a place exists, which the last three calls require, as `withheld` does. |
+| `corpus.summarize(budget, already_read, question, withheld)` | Returns an `Extract`. Only `budget` is needed. `already_read` has the tokens of each passage that the reader has seen, here or elsewhere. |
+| `corpus.relevant_to(question)` | Lists the passages that are relevant to a question, each with its `place` and `relevance`. |
+| `corpus.rank(place)` | Returns a passage's LexRank. |
+| `corpus.near_duplicates(place)` | Lists the other passages that are too similar to this one. |
+| `corpus.with_copies(place)` | Lists this passage and its copies, to pass as `withheld`. **Passages that are given no `text` are all copies of each other.** |
+| `corpus.has(place)` | Says whether a place exists. |
 
 An `Extract` has the `excerpts` to show, in source order, their total `length`, and the `choices`, best first. Each choice has its `place`, the `context` that it brought in, and the passages that it `stands_for`.
 
 | Option | Default | Meaning |
 |-|-|-|
-| `linked` | 0.1 | Passages that are at least this similar are linked. |
+| `linked` | 0.1 | Passages are linked if their similarity is above 0, and reaches this or `too_similar`. |
 | `too_similar` | 0.5 | A passage isn't chosen if it's at least this similar to one in the extract. |
-| `weights` | none | Your own weights for tokens, in place of their rarity. |
+| `weights` | none | These are your own weights for tokens, in place of their rarity. |
+
+A caller's mistake panics. That means a place that doesn't exist, a threshold or least relevance outside 0 to 1, a weight outside its range, or a length or budget that's negative or above 2^56.
+
+## How it chooses
+1. Similarity is the cosine of TF-IDF vectors, or of vectors of your own weights. Tokens are compared exactly, and results are best if you fold their case and drop stop words.
+2. Ranks come from a random walk over the links, weighted by similarity, with a damping of 0.85.
+3. A passage's score is the rank of itself and of those linked to it, each weighted by how much better it resembles them than anything included or read does.
+4. The best passage that fits with its dependencies is chosen, and scores are discounted again, until nothing more can be added.
+5. A tie goes to the first passage in source order, so put the source that you prefer first. Scores within half a part in a million tie, and one that's higher by more than a whole part wins.
 
 ## Asking a question
-A summary tells what the reports say most. Give it a `Question` to hear what they say about one thing. One corpus answers any number of them, and none changes it.
+A summary tells what the reports say most. Give it a `Question` to hear what they say about one thing. One corpus answers any number of them.
 
 ```stet
 import local/lexrank { Corpus, Passage, Question }
@@ -91,23 +132,12 @@ Place { document: 2, passage: 1 } has relevance 0.25
 
 - A passage's *match* is its similarity to the question, which is weighed just as something already read is. Any match above 0 counts, whatever `linked` is.
 - Its *relevance* is its own match, or half the best match among all that it depends on, directly or not, whichever is greater.
-- It's *relevant* if that's above 0 and at least the question's `least_relevance`, which is from 0 to 1, and 0 by default.
+- It's *relevant* if that's above 0 and at least the question's `least_relevance`, which is 0 by default. A question with no tokens makes nothing relevant.
 - Only relevant passages are chosen or stood for. In a score, each counts for its rank times its relevance, and the others count for nothing. Context comes in whether or not it's relevant.
-- The extract stops when no relevant passage that adds something could go in, however much budget is left. If it's empty, `relevant_to` tells you whether nobody mentions the thing. A question with no tokens makes nothing relevant.
-
-A question has these limits:
-- **Tokens match exactly,** so "patent" misses "patents".
-  - *Remedy:* stem the passages and the question in the same way, or put each form in the question.
-  - *Cost:* each form that a passage lacks weakens its match, so keep `least_relevance` low.
-- **A stop word in the question makes nearly everything relevant,** since any match counts.
-  - *Remedy:* drop stop words from the question, or give them a weight of 0.
-  - *Cost:* you need a list of them. Your own weights also replace the rarity of every other token.
-- **A bare heading can match better than any sentence.** "Patents" matches "patents" fully, and says nothing.
-  - *Remedy:* join a heading to its first sentence, or give it no tokens.
-  - *Cost:* you have to find the headings. One with no tokens passes no relevance to the passages that depend on it.
+- The extract stops when no relevant passage that adds something could go in, however much budget is left. If it's empty, `relevant_to` tells you whether nobody mentions the thing.
 
 ## Withholding passages
-If you may read a passage but not reprint it, list its place in `withheld`. It stays out of the extract, but still counts toward its story, which is then told in someone else's words. Each call can withhold different passages, and none changes the corpus.
+If you may read a passage but not reprint it, list its place in `withheld`. It stays out of the extract, but still counts toward its story, which is then told in someone else's words. Each call can withhold different passages.
 
 ```stet
 import local/lexrank { Corpus, Document, Passage, Place }
@@ -143,15 +173,13 @@ Report 2: Officials say the old dam broke on Monday
 Report 3: The old dam gave way
 ```
 
-- A withheld passage is never in the extract, even as context. So **a passage that depends on it, directly or not, can't go in either.** The best passage that can is chosen instead, and if none can, the extract is empty.
+You withhold a place, and not its words, so a copy elsewhere can still go in. To keep the words out, withhold `corpus.with_copies(place)`, as above. For several passages, join their lists, in any order and with any repeats.
+
+> **Give every passage its `text` before you call `with_copies`.** All those without one have the same empty text, so they're copies of each other, and withholding one's copies withholds them all.
+
+- A *copy* has the same text, or has all the passage's tokens, in order, with nothing between them. Weights play no part, so a token of weight 0 counts like any other. A passage with no tokens is matched by its text alone.
+- A withheld passage doesn't come in even as context, so **a passage that depends on it, directly or not, can't go in either.** The best passage that can is chosen instead, and if none can, the extract is empty.
 - Both kinds still count in other passages' scores, and a choice stands for them as for any passage outside the extract. Neither counts as read or included, so they discount nothing, and nothing is refused for being like them.
-- **You withhold a place, and not its words,** so a copy elsewhere can still go in. To keep the words out, withhold `corpus.with_copies(place)`, as above. For several passages, join their lists.
-- `with_copies` lists each passage that has the same text, or that has all this one's tokens, in order, with nothing between them. Weights play no part, so a token of weight 0 counts like any other. A passage with no tokens is matched by its text alone.
-- It lists a lot for a passage of one or two common tokens. And give your passages their `text`, since all those without one have the same text.
-- **A copy that was changed in the middle isn't caught.** Nor is one that was cut short, or split between two passages.
-- Adding `corpus.near_duplicates(place)` to the list catches only some of those. **It can miss every copy when many short reports carry the passage,** since the words that they share then weigh little. It also withholds any rewording that's too similar, so the story may go untold.
-- The order of the places doesn't matter, and nor do repeats. One that doesn't exist panics, so test it with `corpus.has` if you aren't sure.
-- It works with a question, with what was read and with any weights, and changes no rank, near-duplicate or relevance.
 
 ## Weighing tokens yourself
 By default, a token weighs less the more passages have it. That fades stop words, but it also fades a story that nearly every passage tells, and the passages alone can't say which is which. So give your own weights if your reports are short and mostly say the same, if you have better weights from a larger body of text, or if how alike two passages are mustn't depend on the rest.
@@ -186,27 +214,10 @@ With weights, the choices stand for [199]
 - A token's weight in a passage is its count times your weight. That goes for `already_read` too, even for a token that no document has.
 - A token of weight 0 is ignored. A passage with only such tokens is treated like one with none: it's linked to nothing and never chosen, but can come in as context. Passages come back with all their tokens.
 - A `Weight` is 0, or from 0.000001 to 1,000,000. To test a number first, use `Weight.of(number)`, which is none for any other.
-- Similarities are kept to seven digits. So two passages can count as copies if they differ only in a token that weighs 10,000 times less than one they share.
 
-## How it chooses
-1. Similarity is the cosine of TF-IDF vectors, or of vectors of your own weights. Tokens are compared exactly, and results are best if you fold their case and drop stop words.
-2. Ranks come from a random walk over the links, weighted by similarity, with a damping of 0.85.
-3. A passage's score is the rank of itself and of those linked to it, each weighted by how much better it resembles them than anything chosen or read does.
-4. The best passage that fits with its dependencies is chosen, and scores are discounted again, until nothing more can be added. This is greedy, so another set of passages may fill the budget better.
-5. A tie goes to the first passage in source order, so put the source that you prefer first. Rounding can set equal scores slightly apart, so a tie has a margin of half a part in a million. A score that's higher by more than one part in a million wins.
-
-**Rounding could still split a true tie, by rare chance.** That takes a third passage whose score puts the edge of the margin just between the two, or scores that are made of tiny differences between similarities, which are kept to only seven digits. Which of two choices stands for a passage that's equally like both also goes by those seven digits.
-
-Building a corpus takes time in proportion to the square of the number of passages, and 8 bytes for each link in each direction. On synthetic prose, 10,000 passages took 0.2 s, and 50,000 took 4 s. A summary then took at most about a tenth of that, so keep the corpus if you want several. If most passages are linked to each other, a summary can take longer than the corpus did, and 10,000 passages need 800 MB.
-
-A question takes about as long as a summary, or less if few passages are relevant, though it reads every list of dependencies once. A chain of dependencies is followed as far as the budget reaches, or until it meets a passage that didn't fit. On one of 50,000, a summary took 0.03 s at most, with a question or without. The slow case is a chain whose scores rise steadily toward its end, where each passage follows it afresh. That took 0.1 s with room for 100 passages, and 13 s with room for 25,000.
-
-Withholding adds one pass over the passages and the places that you list, and reads the lists of dependencies that follow a withheld passage in its document. That took 2 ms at most on 50,000 passages, even with each listed ten times, and 8 ms on 4.5 million dependencies, where a summary took from 1 ms to 0.2 s. A summary with much withheld is quicker, since it has fewer passages to try. But it can meet the slow case above, if the withheld passage would have used up the room: on a rising chain of 20,000 with room for half, that took 3 s, against 5 ms with nothing withheld.
-
-`with_copies` reads each passage once, which took 0.2 ms on 10,000. The slow case is a huge passage that repeats itself, where a match can run long at every token. Looking for 10,000 of one token and then another, in 100,000 of the first, took 4 s.
-
-## Where it hides news
-Tokens alone can't settle what's a repeat. So an extract can leave out news with no warning, and `stands_for` doesn't mean "agrees with". Know these limits before you rely on one.
+## Limits
+### It can hide news
+Tokens alone can't settle what's a repeat. So an extract can leave out news with no warning, and `stands_for` doesn't mean "agrees with".
 
 - **Word order and meaning are ignored, so a choice can hide its opposite and stand for it.** "The water is safe to drink" stands for "the water is not safe to drink", at any budget.
   - *Remedy:* raise `too_similar`. At 0.95, both are chosen.
@@ -221,53 +232,65 @@ Tokens alone can't settle what's a repeat. So an extract can leave out news with
   - *Remedy:* raise `too_similar`. At 0.95, the answer is chosen, with its context.
   - *Cost:* rewordings get in, as above, and the extract says much of the context twice. An answer that only adds a word to a long context is still barred.
 
-## Where it chooses badly
-These were all measured on synthetic reports.
+### It can choose badly
+The figures here were measured on synthetic reports.
 
-- **Short reports that nearly all say the same.** By default their common words weigh as little as stop words, so what differs decides. Of fifty reports of three passages each, a story that all told in half the same words was left out for one that three told. Of 200 sentences that differed in one token of eleven, several were chosen. And a sentence that all fifty had, and that was read with one word more, came ahead of an unread story.
+- **Short reports that nearly all say the same lose their story.** By default their common words weigh as little as stop words, so what differs decides. Of fifty reports of three passages each, a story that all told in half the same words was left out for one that three told. Of 200 sentences that differed in one token of eleven, several were chosen. And a sentence that all fifty had, and that was read with one word more, came ahead of an unread story.
   - *Remedy:* give equal weights.
   - *Cost:* you have to drop the stop words or set them to 0. With them left in, filler led at fifty reports of only 10 passages. Even with the fifty commonest words at 0, it led at 200, which is sooner than by default.
-- **Very large corpora.** Chance resemblances add up, so a passage of common words can beat a story, and stand for hundreds that it has little to do with. On fifty reports with their stop words, stories led at 200 passages each, and filler at 400. Without the fifty commonest words, stories led at 800, and filler at 2,000.
+- **Equal weights don't always stop what was read from coming back.** A five-word sentence that fifty reports had, and that was read with one word more, still beat an unread story that four told.
+- **In a very large corpus, filler can lead.** Chance resemblances add up, so a passage of common words can beat a story, and stand for hundreds that it has little to do with. On fifty reports with their stop words, stories led at 200 passages each, and filler at 400. Without the fifty commonest words, stories led at 800, and filler at 2,000.
   - *Remedy:* raise `linked`. At 0.3, stories led even at 800 passages with their stop words. That's with the default weights: with equal ones and fifty stop words at 0, filler still led at 200.
   - *Cost:* loose paraphrases are lost. A passage that's less similar than `linked` adds nothing to a story's score, and the story doesn't stand for it.
-- **Boilerplate.** Every copy of a passage counts, even within one document, so a footer that one report has 51 times beats a sentence that all of fifty have.
+- **Boilerplate can beat a story.** Every copy of a passage counts, even within one document, so a footer that one report has 51 times beats a sentence that all of fifty have.
   - *Remedy:* drop headers and footers, or give them no tokens.
   - *Cost:* you have to find them yourself.
 
-## What's proved
-The proofs cover what's done with the similarities and ranks, and not that those numbers are right, which is only tested. So "too similar", "linked", "relevant" and "score" below all go by the numbers as they're computed.
+### It can waste the budget
+- **It chooses greedily,** so another set of passages may fill the budget better.
+- **A copy with long context can win a tie and use up the budget,** where a later copy needs no context and would have left room for another story.
+- **A follow-up pays again for context that was read.** If that context doesn't fit, the new passage that depends on it is left out.
 
-The rules hold with any weights or none, with a question or without, and whatever is withheld. With no question, every passage is relevant, with a relevance of 1. The claims are in lexrank.stet, and the terms that they use are in terms.stet.
+### A question can miss its answer
+- **Tokens match exactly,** so "patent" misses "patents".
+  - *Remedy:* stem the passages and the question in the same way, or put each form in the question.
+  - *Cost:* each form that a passage lacks weakens its match, so keep `least_relevance` low.
+- **A stop word in the question makes nearly everything relevant,** since any match counts.
+  - *Remedy:* drop stop words from the question, or give them a weight of 0.
+  - *Cost:* you need a list of them. Your own weights also replace the rarity of every other token.
+- **A bare heading can match better than any sentence.** "Patents" matches "patents" fully, and says nothing.
+  - *Remedy:* join a heading to its first sentence, or give it no tokens.
+  - *Cost:* you have to find the headings. One with no tokens passes no relevance to the passages that depend on it.
+- **A much-repeated story can beat the exact answer.** Asked "dam inspectors warned cracks", it chooses "dam broke monday", which 49 reports say, over the one that has just those four words.
+  - *Remedy:* raise `least_relevance`. At 0.1, the answer is chosen.
+  - *Cost:* any real answer that matches more weakly than that is lost too.
 
-For every call of `summarize` that returns:
-- The excerpts' lengths add up to the extract's `length`, which is within the budget.
-- Each excerpt is an unchanged passage of your documents. They're in source order, and none appears twice.
-- Every passage that an excerpt depends on is an excerpt too.
-- No excerpt is from a place that you withheld. The same words can still come from another place.
-- If you withheld all that `with_copies` lists for a passage, no excerpt has that passage's text. If it has tokens, no excerpt has them all in a row.
-- The excerpts are exactly the choices and their context. A choice's context is exactly the passages that it depends on, directly or not, which weren't already in when it was chosen.
-- No choice is too similar, by your `too_similar`, to its own context or to anything that was already in. Context itself can repeat what's in.
-- Every choice has a token that you haven't set to 0, and doesn't repeat, token for token, something that was read or was already in.
-- Each choice is relevant, adds something to what was read and included, and scores within one part in a million of the best of the relevant passages that could go in next. In a score, a relevant passage counts for its rank times its relevance, even if it's withheld, and any other for nothing.
-- Each earlier passage that could go in next has a lower score than the choice, so of scores that come out the same to seven digits, the first wins. That the first also wins when rounding has set equal scores apart is only tested.
-- The extract doesn't stop early. Each relevant passage that's left out is withheld, depends on one that is, doesn't fit with its dependencies, is too similar to one of them or to an excerpt, or adds nothing to what was read and included.
-- If nothing was read, the extract isn't empty as long as some relevant passage fits, depends on nothing, isn't withheld and has a token that you haven't set to 0. The proof assumes that such a passage's similarity to itself is 1, which is only tested.
-- A choice stands for exactly the relevant passages outside the extract, withheld or not, whose strongest link to a choice is to that one. A tie goes to the earlier choice, so none is under two.
-- With a question, nothing is chosen or stood for unless it, or something that it depends on, has one of the question's tokens that you haven't set to 0. This is proved of the tokens themselves, and doesn't take the similarities on trust.
+### `with_copies` can list too little or too much
+- **It misses a copy that was changed in the middle,** cut short or split between two passages.
+  - *Remedy:* withhold `corpus.near_duplicates(place)` too, which catches only some of those. It can miss every copy when many short reports carry the passage, since the words that they share then weigh little.
+  - *Cost:* that also withholds any rewording that's too similar, so the story may go untold.
+- **It lists a lot for a passage of one or two common tokens.** For a passage with no `text`, it lists every other that has none.
 
-A relevance is exactly the greater of the passage's match and half the best match among all that it depends on. `relevant_to` lists exactly the relevant passages, in source order, each with its relevance. Neither it nor `summarize` can change the corpus, since both only read it.
+### Similarities are kept to seven digits
+- **Two passages can count as fully alike** if they differ only in a token that weighs 10,000 times less than one they share.
+- **Rounding could split a true tie, by rare chance.** That takes a third passage whose score puts the edge of the tie's margin just between the two, or scores that are made of tiny differences between similarities. Which of two choices stands for a passage that's equally like both also goes by those seven digits.
 
-`Corpus` keeps your documents and options as they are, and fails exactly when a dependency doesn't point back. It links exactly the passages whose similarity is above 0 and reaches `linked` or `too_similar`. `near_duplicates` lists exactly the other passages that are too similar, in source order. `with_copies` lists exactly the passages that have the same text or all the tokens in a row, in source order, and that's proved of the text and tokens themselves.
+### Some input is slow
+The usual times are under [Speed](#speed).
 
-## What's only tested
-- That a similarity is the cosine of TF-IDF vectors, or of your weights, and so is the same in both directions. The proofs measure it from the choice's side, or the question's. So it's only tested that a match has the right value, and that a passage which has one of the question's tokens does match.
-- That with your weights, how alike two passages are depends on no other passage, and a token of weight 0 makes no difference to it.
-- That the ranks are LexRank's, that they add up to 1, and that `rank` returns the right one.
-- That equal scores tie however they were rounded. tests/ties.tests tries 1,680 corpora of groups that mirror each other, each also with a question, with what was read and with passages withheld, and groups that tie without being alike.
-- The limits under "Where it hides news", and their remedies (tests/repeats.tests).
-- That a call returns, and how long it takes.
+- **A corpus in which most passages are linked is large.** Then 10,000 passages need 800 MB, and a summary can take longer than the corpus did.
+- **A chain of dependencies is slow if its scores rise steadily toward its end,** since each passage follows it afresh. On 50,000 passages, that took 0.1 s with room for 100, and 13 s with room for 25,000.
+- **Withholding can bring that on,** if the withheld passage would have used up the room. A rising chain of 20,000 with room for half took 3 s, against 5 ms with nothing withheld.
+- **A question can be slow on a chain too.** A contrived one of 40,000 passages took 10 s, against 16 ms with no question.
+- **`with_copies` is slow on a huge passage that repeats itself.** Looking for 10,000 of one token and then another, in 100,000 of the first, took 4 s.
 
-Generated documents, options, weights, questions and withheld places are checked against a slow, plain model (tests/), for the similarities, ranks, near-duplicates and relevances, and for each turn of an extract. test/many_reports.stet runs fifty reports of 200 passages each, with questions and without, with all but one report withheld and with a passage's copies withheld. It also runs reports of 400 with `linked` at 0.3, and test/ties.stet runs 10,000 passages that tie. test/dependencies.stet times passages that list everything they depend on, a question down a long chain and withholding parts of one, and test/imported.sh runs the examples above in a program of its own.
+## Speed
+Building a corpus takes time in proportion to the square of the number of passages, and 8 bytes for each link in each direction. So keep the corpus if you want several summaries. These times are for synthetic input.
 
-## What's checked at run time
-Each link's similarity, each match and each rank is checked to lie between 0 and 1, which the proofs rely on. Indexes and sums are checked where they aren't proved. A threshold or least relevance outside 0 to 1, a weight outside its range, a length or budget that's negative or above 2^56, or a place that doesn't exist is the caller's mistake, and panics.
+| Job | Time |
+|-|-|
+| Building a corpus of prose | 0.2 s for 10,000 passages, and 4 s for 50,000 |
+| A summary of it, with a question or without | About a tenth of that at most, and less if few passages are relevant or many are withheld |
+| A summary of a chain of 50,000, with a question or without | 0.03 s at most |
+| The extra pass for withholding | 2 ms on 50,000 passages, and 8 ms on 4.5 million dependencies |
+| `with_copies` | 0.2 ms on 10,000 passages |

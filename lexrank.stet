@@ -159,7 +159,7 @@ pub fn Corpus.near_duplicates(self, place: Place) -> List<Place> {
 
 // This passage and its copies, in source order, to pass as `withheld`. A copy has the same text, or
 // has all of this one's tokens in a row, whatever they weigh. A passage with no tokens is matched
-// by its text alone.
+// by its text alone. Passages that were given no text are all copies of each other.
 pub fn Corpus.with_copies(self, place: Place) -> List<Place> {
   require @has(place)
   claim every other: Place {
